@@ -1,0 +1,15 @@
+# Notes
+
+## Open questions
+- **Do the links check for damage?** The spec leaves the links to the C programs and charges for each byte, so a message has no checksum. Most damaged messages are refused anyway, but some read as a different catch. A link that can deliver damaged bytes has to add a checksum of its own.
+- **Who makes sure that changed tables get a new version?** The office does. Two sets of tables with one version can't be told apart, and would misread each other's messages.
+- **Can a boat correct a report?** The spec doesn't say, so a message has no revision number. Messages from two different reports for one vessel and day can't be told apart.
+
+## Rules that always hold
+1. Every weight comes back exact to the kilogram, under its own species, haul, vessel and day.
+2. A weight outside its range is refused. It's never rounded, clamped or left out.
+3. Every haul is in exactly one message, and whole.
+4. Any one message can be read, even if all the others are lost.
+5. A message marked with another table version is never interpreted.
+6. No message is longer than the link allows.
+7. A haul names its species by a list or by a mask, whichever is shorter.

@@ -1,0 +1,1 @@
+// Packs a fishing boat's daily report into satellite messages, and reads them back.
