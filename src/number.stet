@@ -1,0 +1,112 @@
+// A mixed-radix number, used as a stack of digits. A digit that has n possible values makes the
+// number n times as large, so no field is rounded up to whole bits.
+
+must only panic explicitly
+
+import big { Nat }
+
+// How many values a digit can have.
+pub type Radix = Int where it >= 1
+
+pub type Number { nat: Nat }
+
+pub spec fn Number.value(self) -> Int {
+  claim result >= 0
+
+  @nat.value()
+}
+
+// The lowest digits of n, lowest first.
+pub spec fn digits_of(n: Int, radices: [Radix]) -> [Int] {
+  claim result.size == radices.size
+  claim if n >= 0 {
+    every i in 0..radices.size { 0 <= result[i] < radices[i] }
+  }
+
+  if radices.size == 0 { [] } else { [n % radices[0]] + digits_of(n / radices[0], radices[1..]) }
+}
+
+// What's left of n without those digits.
+pub spec fn above(n: Int, radices: [Radix]) -> Int {
+  claim if n >= 0 { 0 <= result <= n }
+
+  if radices.size == 0 { n } else { above(n / radices[0], radices[1..]) }
+}
+
+// Returns a stack with no digits. That's 1 and not 0, so that pushing a zero leaves a trace, and a
+// reader can tell where the digits end.
+pub fn Number.new() -> Number {
+  claim result.value() == 1
+
+  Number { nat: Nat.from_u64(1) }
+}
+
+pub fn Number.from_bytes(bytes: [u8]) -> Number {
+  claim result.value() == big_endian(bytes)
+
+  Number { nat: Nat.from_bytes(bytes) }
+}
+
+// Returns the number in as few bytes as it takes, highest first.
+pub fn Number.bytes(self) -> List<u8> {
+  claim big_endian(result) == @value()
+
+  @nat.bytes()
+}
+
+// Returns true if every digit has been popped, and no more than that.
+pub fn Number.is_empty(self) -> Bool {
+  claim result == (@value() == 1)
+
+  @nat.to_u64() == 1
+}
+
+pub fn Number.push(edit self, digit: Int, radix: Radix) {
+  proved require 0 <= digit < radix
+
+  claim @value() == (old self).value() * radix + digit
+  claim @value() % radix == digit and @value() / radix == (old self).value()
+
+  @nat = @nat.mul(Nat.from_u64(u64(radix))).add(Nat.from_u64(u64(digit)))
+}
+
+pub fn Number.pop(edit self, radix: Radix) -> Int {
+  claim 0 <= result < radix
+  claim result == (old self).value() % radix and @value() == (old self).value() / radix
+
+  division = @nat.long_div_rem(Nat.from_u64(u64(radix))) else panic("a radix is never 0")
+  digit = division.remainder.to_u64() else panic("a remainder is less than its radix")
+  @nat = take division.quotient
+  Int(digit)
+}
+
+// Pushes the last digit first, so that `pop_all` returns them in this order.
+pub fn Number.push_all(edit self, digits: [Int], radices: [Radix]) {
+  proved require digits.size == radices.size
+  proved require every i in 0..digits.size { 0 <= digits[i] < radices[i] }
+
+  claim digits_of(@value(), radices) == digits
+  claim above(@value(), radices) == (old self).value()
+
+  for i in reverse 0..digits.size {
+    invariant digits_of(@value(), radices[i..]) == digits[i..]
+    invariant above(@value(), radices[i..]) == (old self).value()
+
+    @push(digits[i], radices[i])
+  }
+}
+
+pub fn Number.pop_all(edit self, radices: [Radix]) -> List<Int> {
+  claim result == digits_of((old self).value(), radices)
+  claim @value() == above((old self).value(), radices)
+
+  var digits = List<Int>()
+  for i, radix in radices {
+    invariant digits + digits_of(@value(), radices[i..]) == digits_of((old self).value(), radices)
+    invariant above(@value(), radices[i..]) == above((old self).value(), radices)
+
+    digits.push(@pop(radix))
+  }
+
+  digits
+}
