@@ -1,1 +1,3 @@
 // Packs a fishing boat's daily report into satellite messages, and reads them back.
+
+import ./src/tables
