@@ -1,5 +1,6 @@
-// Tables that the tests share.
+// Tables and hauls that the tests share.
 
+import ./hauls { Catch, Haul }
 import ./tables { Definition, Range, Species, Tables }
 
 pub const cod = 1
@@ -28,3 +29,8 @@ pub fn small_definition() -> Definition {
 }
 
 pub fn small_tables() -> Tables { Tables.new(small_definition()) }
+
+// Returns a haul that has these pairs of a species and a weight.
+pub fn haul_of(catches: [(Int, Int)]) -> Haul {
+  Haul { area: 522, gear: 6, catches: catches.map(((species, kg)) => Catch { species, kg }) }
+}
