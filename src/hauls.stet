@@ -2,7 +2,8 @@
 
 must only panic explicitly
 
-import ./tables { Tables, first_repeat, is_ascending }
+import ./order { first_repeat, is_ascending }
+import ./tables { Tables }
 
 // How much of one species was caught.
 pub data Catch { species: Int, kg: Int }

@@ -33,6 +33,13 @@ pub spec fn above(n: Int, radices: [Radix]) -> Int {
   if radices.size == 0 { n } else { above(n / radices[0], radices[1..]) }
 }
 
+// How many values those digits can have together.
+pub spec fn span(radices: [Radix]) -> Int {
+  claim result >= 1
+
+  if radices.size == 0 { 1 } else { radices[0] * span(radices[1..]) }
+}
+
 // Returns a stack with no digits. That's 1 and not 0, so that pushing a zero leaves a trace, and a
 // reader can tell where the digits end.
 pub fn Number.new() -> Number {
@@ -87,10 +94,12 @@ pub fn Number.push_all(edit self, digits: [Int], radices: [Radix]) {
 
   claim digits_of(@value(), radices) == digits
   claim above(@value(), radices) == (old self).value()
+  claim @value() < ((old self).value() + 1) * span(radices)
 
   for i in reverse 0..digits.size {
     invariant digits_of(@value(), radices[i..]) == digits[i..]
     invariant above(@value(), radices[i..]) == (old self).value()
+    invariant @value() < ((old self).value() + 1) * span(radices[i..])
 
     @push(digits[i], radices[i])
   }

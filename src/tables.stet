@@ -4,6 +4,8 @@
 must only panic explicitly
 
 import ./number { Radix }
+import ./order { first_repeat, is_ascending }
+import ./presence { Presence }
 
 // The numbers from `min` to `max`, including both.
 pub data Range { min: u32, max: u32 }
@@ -71,17 +73,13 @@ pub type Tables {
   pub readonly areas: List<Int>,
   pub readonly gears: List<Int>,
   pub readonly species: List<Species>,
+  pub readonly presence: Presence,
 }
   claim @vessels.min <= @vessels.max and @days.min <= @days.max
   claim @areas.size >= 1 and @gears.size >= 1 and @species.size >= 1
   claim every entry in @species { entry.kg.min <= entry.kg.max }
   claim is_ascending(@species.map(entry => entry.code))
-
-pub spec fn is_ascending(numbers: [Int]) -> Bool {
-  every j in 0..numbers.size {
-    every i in 0..j { numbers[i] < numbers[j] }
-  }
-}
+  claim @presence.species_count == @species.size
 
 // Checks the tables, and makes a copy of them to pack and unpack with.
 export fn Tables.new(definition: Definition) -> Tables fails BadTables {
@@ -114,20 +112,8 @@ export fn Tables.new(definition: Definition) -> Tables fails BadTables {
   if first_repeat(gears) is some(code) { fail :repeated_gear(code) }
   if first_repeat(species.map(entry => entry.code)) is some(code) { fail :repeated_species(code) }
 
-  Tables { version, vessels, days, max_hauls, areas, gears, species }
-}
-
-// Returns the first code that isn't above the one before it. In a sorted list, that's a repeat.
-pub fn first_repeat(codes: [Int]) -> Int? {
-  claim (result is none) == is_ascending(codes)
-
-  for i in 1..codes.size {
-    invariant is_ascending(codes[..min(i, codes.size)])
-
-    if codes[i] <= codes[i - 1] { return codes[i] }
-  }
-
-  none
+  presence = Presence.new(species.size)
+  Tables { version, vessels, days, max_hauls, areas, gears, species, presence }
 }
 
 // Returns a species' position in the table.

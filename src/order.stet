@@ -1,0 +1,22 @@
+// Lists of codes or positions that are in order, with no repeats.
+
+must only panic explicitly
+
+pub spec fn is_ascending(numbers: [Int]) -> Bool {
+  every j in 0..numbers.size {
+    every i in 0..j { numbers[i] < numbers[j] }
+  }
+}
+
+// Returns the first code that isn't above the one before it. In a sorted list, that's a repeat.
+pub fn first_repeat(codes: [Int]) -> Int? {
+  claim (result is none) == is_ascending(codes)
+
+  for i in 1..codes.size {
+    invariant is_ascending(codes[..min(i, codes.size)])
+
+    if codes[i] <= codes[i - 1] { return codes[i] }
+  }
+
+  none
+}
