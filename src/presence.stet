@@ -55,6 +55,10 @@ spec fn Presence.radices(self, form: Int) -> [Radix] {
 
 // The positions that n's lowest digits name.
 pub spec fn Presence.positions_in(self, n: Int) -> [Int] {
+  claim if n >= 0 {
+    every position in result { 0 <= position < @species_count }
+  }
+
   form = n % @form_radix()
   digits = digits_of(n / @form_radix(), @radices(form))
   if form == @mask_form() { ones_in(digits) } else { digits }
