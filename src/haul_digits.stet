@@ -5,6 +5,7 @@ must only panic explicitly
 
 import ./hauls { Catch, Haul, is_checked }
 import ./number { Number, Radix, above, digits_of }
+import ./order { is_ascending }
 import ./tables { Tables }
 
 // Whether n's lowest digits are this haul.
@@ -74,6 +75,7 @@ pub fn push_haul(tables: Tables, edit number: Number, haul: Haul) {
 pub fn pop_haul(tables: Tables, edit number: Number) -> Haul {
   claim starts_with_haul(tables, (old number).value(), result)
   claim number.value() == after_haul(tables, (old number).value())
+  claim is_checked(tables, result) == is_ascending(result.catches.map(item => item.species))
 
   area = tables.areas[number.pop(tables.areas.size)]
   gear = tables.gears[number.pop(tables.gears.size)]
@@ -85,4 +87,9 @@ pub fn pop_haul(tables: Tables, edit number: Number) -> Haul {
   })
 
   Haul { area, gear, catches }
+}
+
+// A number starts with only one haul.
+pub proof fn lowest_haul_is_unique(tables: Tables, n: Int, a: Haul, b: Haul) {
+  claim if starts_with_haul(tables, n, a) and starts_with_haul(tables, n, b) { a == b }
 }

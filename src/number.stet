@@ -68,6 +68,13 @@ pub fn Number.is_empty(self) -> Bool {
   @nat.to_u64() == 1
 }
 
+// Returns true if more has been popped than was ever pushed.
+pub fn Number.is_overdrawn(self) -> Bool {
+  claim result == (@value() == 0)
+
+  @nat.is_zero()
+}
+
 pub fn Number.push(edit self, digit: Int, radix: Radix) {
   proved require 0 <= digit < radix
 

@@ -15,7 +15,7 @@ test "zeros aren't lost, and popping too much doesn't leave an empty stack" {
   expect not number.is_empty()
   expect number.pop(10) == 0 and number.is_empty()
   _ = number.pop(10)
-  expect not number.is_empty()
+  expect not number.is_empty() and number.is_overdrawn()
 }
 
 test "a digit with one possible value is free" {

@@ -1,0 +1,238 @@
+// One message, which is the tables' version in LEB128, and then a number, highest byte first.
+//
+// From the lowest, the number's digits are the vessel, the day, how many hauls the day had, the
+// position of this message's first haul among them, and then its hauls, from the last to the first.
+// The 1 of an empty stack is above those.
+
+must only panic explicitly
+
+import leb128
+import ./haul_digits { after_haul, lowest_haul_is_unique, pop_haul, starts_with_haul }
+import ./hauls { Haul, is_checked }
+import ./number { Number }
+import ./order { first_repeat }
+import ./tables { Tables }
+
+// What every message repeats, so that it needs no other.
+pub data Header {
+  vessel: Int,
+  day: Int,
+  // How many hauls the whole report has, which shows the office whether any are missing.
+  haul_count: Int,
+  // The position in the report of this message's first haul, counting from 0.
+  first_haul: Int,
+}
+
+// What one message says. Each haul's catches are in order of their species' codes.
+pub data Record { header: Header, hauls: List<Haul> }
+
+// `other_version` has the version that the message is marked with.
+pub type Unreadable = other_version(u64) | damaged
+
+Unreadable is Shown {
+  fn text(self) -> Text {
+    match self {
+      :other_version(version) => "the message needs version {version} of the tables"
+      :damaged => "the message is damaged"
+    }
+  }
+}
+
+// Whether the tables allow a header, and its report has room for that many hauls in this message.
+// Only a day with no hauls has a message with none.
+pub spec fn is_possible(tables: Tables, header: Header, size: Int) -> Bool {
+  tables.vessels.has(header.vessel)
+    and tables.days.has(header.day)
+    and 0 <= header.first_haul
+    and header.first_haul + size <= header.haul_count <= tables.max_hauls
+    and (size > 0 or header.haul_count == 0)
+}
+
+// Whether popping these hauls from n, the last one first, leaves `rest`.
+pub spec fn leads_to(tables: Tables, n: Int, hauls: [Haul], rest: Int) -> Bool {
+  claim if result {
+    if hauls.size == 0 { rest == n } else { 0 <= rest <= n / 2 }
+  }
+
+  last = hauls.last() else return n == rest
+  is_checked(tables, last)
+    and starts_with_haul(tables, n, last)
+    and leads_to(tables, after_haul(tables, n), hauls[..hauls.size - 1], rest)
+}
+
+// Whether these hauls are all that n holds.
+pub spec fn holds_hauls(tables: Tables, n: Int, hauls: [Haul]) -> Bool {
+  leads_to(tables, n, hauls, 1)
+}
+
+// Whether n's lowest digits are this header.
+spec fn starts_with_header(tables: Tables, n: Int, header: Header) -> Bool {
+  counts = n / tables.vessels.radix() / tables.days.radix()
+  header.vessel == tables.vessels.min + n % tables.vessels.radix()
+    and header.day == tables.days.min + n / tables.vessels.radix() % tables.days.radix()
+    and header.haul_count == counts % (tables.max_hauls + 1)
+    and header.first_haul == counts / (tables.max_hauls + 1) % max(header.haul_count, 1)
+}
+
+// What's left of n without its header.
+spec fn after_header(tables: Tables, n: Int) -> Int {
+  counts = n / tables.vessels.radix() / tables.days.radix()
+  counts / (tables.max_hauls + 1) / max(counts % (tables.max_hauls + 1), 1)
+}
+
+// Whether a message begins with this version's mark.
+pub spec fn is_marked(message: [u8], version: u64) -> Bool {
+  leb128.end(message, 0) > 0 and leb128.first(message) == version
+}
+
+// Whether the bytes are a message with this header and these hauls. This defines the format.
+pub spec fn says(tables: Tables, message: [u8], header: Header, hauls: [Haul]) -> Bool {
+  n = big_endian(message[leb128.end(message, 0)..])
+  is_marked(message, tables.version)
+    and is_possible(tables, header, hauls.size)
+    and starts_with_header(tables, n, header)
+    and holds_hauls(tables, after_header(tables, n), hauls)
+}
+
+// Returns the message that has a header, and the hauls that were pushed on `body`.
+pub fn seal(tables: Tables, header: Header, body: Number) -> List<u8> {
+  proved require is_possible(tables, header, min(header.haul_count, 1))
+
+  claim is_marked(result, tables.version)
+  spec n = big_endian(result[leb128.end(result, 0)..])
+  claim starts_with_header(tables, n, header) and after_header(tables, n) == body.value()
+
+  var number = copy body
+  number.push(header.first_haul, max(header.haul_count, 1))
+  number.push(header.haul_count, Int(tables.max_hauls) + 1)
+  number.push(header.day - tables.days.min, tables.days.radix())
+  number.push(header.vessel - tables.vessels.min, tables.vessels.radix())
+
+  var message = List<u8>()
+  leb128.put(edit message, tables.version)
+  message.extend(number.bytes())
+  proof leb128.reads_back(message, tables.version)
+  message
+}
+
+// Reads one message, which needs no other. The caller owns the record.
+export fn unpack(tables: Tables, message: [u8]) -> Record fails Unreadable {
+  // It reads every message that the format allows, and nothing else.
+  claim if succeeds { says(tables, message, result.header, result.hauls) }
+  claim every record: Record {
+    if says(tables, message, record.header, record.hauls) { succeeds and result == record }
+  }
+
+  // A message for other tables is refused, whatever follows its mark.
+  claim every version: u64 {
+    if is_marked(message, version) and version != tables.version {
+      fails problem and problem == :other_version(version)
+    }
+  }
+
+  var at = 0
+  version = leb128.read(message, edit at) else fail :damaged
+  if version != tables.version { fail :other_version(version) }
+
+  var number = Number.from_bytes(message[at..])
+  header = pop_header(tables, edit number)
+  hauls = read_hauls(tables, number, header.haul_count - header.first_haul) else fail :damaged
+  if hauls.is_empty() and header.haul_count > 0 { fail :damaged }
+  Record { header, hauls }
+}
+
+fn pop_header(tables: Tables, edit number: Number) -> Header {
+  claim starts_with_header(tables, (old number).value(), result)
+  claim number.value() == after_header(tables, (old number).value())
+  claim is_possible(tables, result, min(result.haul_count, 1))
+
+  vessel = number.pop(tables.vessels.radix()) + tables.vessels.min
+  day = number.pop(tables.days.radix()) + tables.days.min
+  haul_count = number.pop(Int(tables.max_hauls) + 1)
+  first_haul = number.pop(max(haul_count, 1))
+  Header { vessel, day, haul_count, first_haul }
+}
+
+// Returns none unless the body is a whole number of hauls, and at most `most` of them.
+fn read_hauls(tables: Tables, body: Number, most: Size) -> List<Haul>? {
+  claim if result is some(hauls) {
+    holds_hauls(tables, body.value(), hauls) and hauls.size <= most
+  }
+
+  claim every sent: List<Haul> {
+    if holds_hauls(tables, body.value(), sent) and sent.size <= most { result == sent }
+  }
+
+  var number = copy body, hauls = List<Haul>()
+  while not number.is_empty() {
+    decreases number.value()
+    invariant hauls.size <= most
+    invariant leads_to(tables, body.value(), hauls, number.value())
+    invariant every sent: List<Haul> {
+      if holds_hauls(tables, body.value(), sent) { hauls.size <= sent.size }
+    }
+
+    prove every sent: List<Haul> {
+      if holds_hauls(tables, body.value(), sent) {
+        sent.size >= hauls.size
+          and holds_hauls(tables, number.value(), sent[..sent.size - hauls.size])
+      }
+    } by {
+      reads_one_way(tables, body.value(), hauls, number.value(), sent)
+    }
+
+    if number.is_overdrawn() or hauls.size == most { return none }
+    spec before = number.value()
+    haul = pop_haul(tables, edit number)
+    prove every other: Haul {
+      if starts_with_haul(tables, before, other) { other == haul }
+    } by {
+      lowest_haul_is_unique(tables, before, haul, other)
+    }
+
+    if first_repeat(haul.catches.map(item => item.species)) is not none { return none }
+    proof pops_one_more(tables, body.value(), hauls, before, haul)
+    hauls.insert(0, haul)
+  }
+
+  prove every sent: List<Haul> {
+    if holds_hauls(tables, body.value(), sent) { sent == hauls }
+  } by {
+    reads_one_way(tables, body.value(), hauls, 1, sent)
+  }
+
+  hauls
+}
+
+proof fn pops_one_more(tables: Tables, n: Int, hauls: [Haul], rest: Int, next: Haul) {
+  require leads_to(tables, n, hauls, rest)
+  require is_checked(tables, next), starts_with_haul(tables, rest, next)
+
+  claim leads_to(tables, n, [next] + hauls, after_haul(tables, rest))
+
+  if hauls.size > 0 {
+    pops_one_more(tables, after_haul(tables, n), hauls[..hauls.size - 1], rest, next)
+  }
+}
+
+// What a reader has popped so far is the end of what was sent.
+proof fn reads_one_way(tables: Tables, n: Int, hauls: [Haul], rest: Int, sent: [Haul]) {
+  require leads_to(tables, n, hauls, rest), rest >= 0
+
+  claim if holds_hauls(tables, n, sent) and (rest >= 1 or hauls.size <= sent.size) {
+    hauls.size <= sent.size
+      and sent[sent.size - hauls.size..] == hauls
+      and holds_hauls(tables, rest, sent[..sent.size - hauls.size])
+  }
+
+  if hauls.size > 0 and sent.size > 0 {
+    lowest_haul_is_unique(tables, n, hauls[hauls.size - 1], sent[sent.size - 1])
+    reads_one_way(
+      tables,
+      after_haul(tables, n),
+      hauls[..hauls.size - 1],
+      rest,
+      sent[..sent.size - 1],
+    )
+  }
+}
