@@ -1,5 +1,188 @@
 // Packs a fishing boat's daily report into satellite messages, and reads them back.
+//
+// Both ends make a `Tables` from the same definition. The boat calls `pack`, and sends each
+// message. The office calls `unpack` on each one that arrives, in any order.
 
-import ./src/hauls
-import ./src/message
-import ./src/tables
+must only panic explicitly
+
+import ./src/haul_digits { push_haul }
+import ./src/hauls { Haul, HaulProblem, checked, is_allowed, is_checked, is_same_haul }
+import ./src/message { Header, first_haul_in, holds_hauls, says, seal }
+import ./src/number { Number }
+import ./src/tables { Tables }
+
+// One boat's hauls on one day. A haul's catches may be in any order.
+pub data Report { vessel: Int, day: Int, hauls: List<Haul> }
+
+// A position in a report counts from 0.
+pub data BadHaul { position: Size, problem: HaulProblem }
+
+// `size` is how many bytes a message with only this haul would take.
+pub data LongHaul { position: Size, size: Size }
+
+pub type Refusal =
+  | vessel_out_of_range
+  | day_out_of_range
+  | too_many_hauls
+  | bad_haul(BadHaul)
+  | haul_too_long(LongHaul)
+  // The report has no hauls, and its one message would take this many bytes.
+  | header_too_long(Size)
+
+Refusal is Shown {
+  fn text(self) -> Text {
+    match self {
+      :vessel_out_of_range => "the vessel is outside the tables' range"
+      :day_out_of_range => "the day is outside the tables' range"
+      :too_many_hauls => "the report has more hauls than the tables allow"
+      :bad_haul(haul) => "haul {haul.position + 1}: {haul.problem}"
+      :haul_too_long(haul) => "haul {haul.position + 1} needs a message of {haul.size} bytes"
+      :header_too_long(size) => "a report with no hauls needs a message of {size} bytes"
+    }
+  }
+}
+
+// Checks a report, and packs it into messages of at most `max_size` bytes each. A report with no
+// hauls takes one message. If anything in it is refused, so is the whole report. The caller owns
+// the messages.
+export fn pack(tables: Tables, report: Report, max_size: Int) -> List<List<u8>> fails Refusal {
+  // What the tables don't allow is refused, and the only other reason is a lack of room.
+  claim if not is_allowed_report(tables, report) { fails }
+  claim if is_allowed_report(tables, report) and fails problem {
+    problem is :haul_too_long(_) | :header_too_long(_)
+  }
+
+  claim if succeeds {
+    result.size >= 1 and every message in result { message.size <= max_size }
+  }
+
+  claim if succeeds {
+    carries(tables, result, checked_report(tables, report), report.hauls.size)
+  }
+
+  sorted = checked_report(tables, report)
+  var messages = List<List<u8>>(), first: Size = 0
+  loop {
+    decreases sorted.hauls.size - first
+    invariant first < max(sorted.hauls.size, 1)
+    invariant carries(tables, messages, sorted, first)
+    invariant every message in messages { message.size <= max_size }
+
+    (message, end) = fill_message(tables, sorted, first, max_size)
+    messages.push(message)
+    if end == sorted.hauls.size { return messages }
+    first = end
+  }
+}
+
+// Returns the report with each haul's catches sorted by species, if the tables allow it.
+pub fn checked_report(tables: Tables, report: Report) -> Report fails Refusal {
+  claim succeeds == is_allowed_report(tables, report)
+  claim if succeeds {
+    is_checked_report(tables, result) and is_same_report(result, report)
+  }
+
+  if not tables.vessels.has(report.vessel) { fail :vessel_out_of_range }
+  if not tables.days.has(report.day) { fail :day_out_of_range }
+  if report.hauls.size > tables.max_hauls { fail :too_many_hauls }
+
+  var hauls = List<Haul>()
+  for position, haul in report.hauls {
+    hauls.push(checked(tables, haul) catch problem {
+      fail :bad_haul(BadHaul { position, problem })
+    })
+  }
+
+  Report { vessel: report.vessel, day: report.day, hauls }
+}
+
+// Returns a message with as many hauls as fit, from `first` on, and the position after its last.
+fn fill_message(tables: Tables, report: Report, first: Size, max_size: Int) -> (List<u8>, Size)
+    fails Refusal {
+  proved require is_checked_report(tables, report) and first < max(report.hauls.size, 1)
+
+  claim if fails problem { problem is :haul_too_long(_) | :header_too_long(_) }
+  claim if succeeds {
+    result.0.size <= max_size
+      and first_haul_in(tables, result.0) == first
+      and is_excerpt(tables, result.0, report, first, result.1)
+  }
+
+  header = report.header(first)
+  var body = Number.new(), message = seal(tables, header, body), end = first
+  while end < report.hauls.size {
+    decreases report.hauls.size - end
+    invariant first <= end <= report.hauls.size
+    invariant holds_hauls(tables, body.value(), report.hauls[first..end])
+    invariant first_haul_in(tables, message) == first
+    invariant if end > first or report.hauls.size == 0 {
+      is_excerpt(tables, message, report, first, end)
+    }
+
+    invariant if end > first { message.size <= max_size }
+
+    push_haul(tables, edit body, report.hauls[end])
+    longer = seal(tables, header, body)
+    if longer.size > max_size {
+      if end == first {
+        fail :haul_too_long(LongHaul { position: first, size: longer.size })
+      }
+
+      break
+    }
+
+    message = longer
+    end += 1
+  }
+
+  if message.size > max_size { fail :header_too_long(message.size) }
+  (message, end)
+}
+
+// The header of the message that begins at this haul.
+pub fn Report.header(self, first_haul: Int) -> Header {
+  Header { vessel: @vessel, day: @day, haul_count: @hauls.size, first_haul }
+}
+
+pub spec fn is_allowed_report(tables: Tables, report: Report) -> Bool {
+  tables.vessels.min <= report.vessel <= tables.vessels.max
+    and tables.days.min <= report.day <= tables.days.max
+    and report.hauls.size <= tables.max_hauls
+    and every haul in report.hauls { is_allowed(tables, haul) }
+}
+
+spec fn is_checked_report(tables: Tables, report: Report) -> Bool {
+  is_allowed_report(tables, report) and every haul in report.hauls { is_checked(tables, haul) }
+}
+
+// Whether two reports differ in nothing but the order of each haul's catches.
+pub spec fn is_same_report(a: Report, b: Report) -> Bool {
+  a.vessel == b.vessel
+    and a.day == b.day
+    and a.hauls.size == b.hauls.size
+    and every i in 0..a.hauls.size { is_same_haul(a.hauls[i], b.hauls[i]) }
+}
+
+// Whether a message has just the report's hauls from `first` up to `end`.
+spec fn is_excerpt(tables: Tables, message: [u8], report: Report, first: Int, end: Int) -> Bool {
+  0 <= first <= end <= report.hauls.size
+    and says(tables, message, report.header(first), report.hauls[first..end])
+}
+
+// Where message i's hauls begin, or `end` after the last message.
+pub spec fn boundary(tables: Tables, messages: [List<u8>], i: Int, end: Int) -> Int {
+  if 0 <= i < messages.size { first_haul_in(tables, messages[i]) } else { end }
+}
+
+// Whether the messages have the report's hauls up to `end`, each going on where the last stopped.
+pub spec fn carries(tables: Tables, messages: [List<u8>], report: Report, end: Int) -> Bool {
+  boundary(tables, messages, 0, end) == 0 and every i, message in messages {
+    is_excerpt(
+      tables,
+      message,
+      report,
+      boundary(tables, messages, i, end),
+      boundary(tables, messages, i + 1, end),
+    )
+  }
+}

@@ -85,9 +85,18 @@ pub spec fn is_marked(message: [u8], version: u64) -> Bool {
   leb128.end(message, 0) > 0 and leb128.first(message) == version
 }
 
+// The number that follows a message's mark.
+spec fn number_in(message: [u8]) -> Int { big_endian(message[leb128.end(message, 0)..]) }
+
+// The position of a message's first haul in its report.
+pub spec fn first_haul_in(tables: Tables, message: [u8]) -> Int {
+  counts = number_in(message) / tables.vessels.radix() / tables.days.radix()
+  counts / (tables.max_hauls + 1) % max(counts % (tables.max_hauls + 1), 1)
+}
+
 // Whether the bytes are a message with this header and these hauls. This defines the format.
 pub spec fn says(tables: Tables, message: [u8], header: Header, hauls: [Haul]) -> Bool {
-  n = big_endian(message[leb128.end(message, 0)..])
+  n = number_in(message)
   is_marked(message, tables.version)
     and is_possible(tables, header, hauls.size)
     and starts_with_header(tables, n, header)
@@ -99,7 +108,7 @@ pub fn seal(tables: Tables, header: Header, body: Number) -> List<u8> {
   proved require is_possible(tables, header, min(header.haul_count, 1))
 
   claim is_marked(result, tables.version)
-  spec n = big_endian(result[leb128.end(result, 0)..])
+  spec n = number_in(result)
   claim starts_with_header(tables, n, header) and after_header(tables, n) == body.value()
 
   var number = copy body

@@ -1,0 +1,78 @@
+import ./src/message { Record, unpack }
+import ./src/samples { cod, haddock, halibut, haul_of, redfish, saithe, small_tables }
+
+fn report_of(hauls: [Haul]) -> Report { Report { vessel: 1277, day: 42, hauls } }
+
+fn full_haul() -> Haul {
+  haul_of([(cod, 10_000), (haddock, 5000), (saithe, 1), (redfish, 0), (halibut, 109)])
+}
+
+fn three_hauls() -> Report {
+  report_of([haul_of([(cod, 1234), (halibut, 40)]), haul_of([]), full_haul()])
+}
+
+fn records_of(messages: [List<u8>]) -> List<Record> {
+  messages.map(message => unpack(small_tables(), message))
+}
+
+test "a report that fits takes one message" {
+  report = three_hauls()
+  expect records_of(pack(small_tables(), report, 340))
+    == [Record { header: report.header(0), hauls: report.hauls }]
+}
+
+test "a report that's one byte too long is split between hauls" {
+  report = three_hauls()
+  whole = pack(small_tables(), report, 340)
+  expect pack(small_tables(), report, whole[0].size) == whole
+  expect records_of(pack(small_tables(), report, whole[0].size - 1)) == [
+    Record { header: report.header(0), hauls: report.hauls[..2] },
+    Record { header: report.header(2), hauls: report.hauls[2..] },
+  ]
+}
+
+test "equal hauls are told apart by their positions" {
+  records = records_of(pack(small_tables(), report_of(List.filled(99, full_haul())), 16))
+  expect records.map(record => record.header.first_haul) == List.filled_by(99, i => i)
+  expect records.all(record => record.header.haul_count == 99 and record.hauls == [full_haul()])
+}
+
+test "a day with no hauls takes one message" {
+  report = report_of([])
+  expect records_of(pack(small_tables(), report, 5))
+    == [Record { header: report.header(0), hauls: [] }]
+
+  expect pack(small_tables(), report, each(4, 0, -1)) fails :header_too_long(5)
+}
+
+test "a haul that doesn't fit alone is refused, with the size that it needs" {
+  // The last haul's radices and the header's multiply to just under 2^91, so the number takes 12
+  // bytes after the version's one.
+  last = LongHaul { position: 2, size: 13 }
+  expect pack(small_tables(), three_hauls(), 12) fails problem and problem == :haul_too_long(last)
+  expect pack(small_tables(), three_hauls(), 13) succeeds
+
+  no_room = each(0, Int.min_value())
+  expect pack(small_tables(), three_hauls(), no_room) fails :haul_too_long(haul)
+    and haul.position == 0
+}
+
+test "one weight out of range refuses the whole report, and says where it is" {
+  expect pack(
+    small_tables(),
+    report_of([full_haul(), haul_of([(halibut, 110)])]),
+    340,
+  ) fails problem and "{problem}" == "haul 2: 110 kg is out of range for species 21"
+}
+
+test "a vessel, a day or a number of hauls outside the tables is refused" {
+  report = three_hauls()
+  expect pack(
+    small_tables(),
+    Report { ..report, vessel: each(999, 2000) },
+    340,
+  ) fails :vessel_out_of_range
+
+  expect pack(small_tables(), Report { ..report, day: each(0, 366) }, 340) fails :day_out_of_range
+  expect pack(small_tables(), report_of(List.filled(100, haul_of([]))), 340) fails :too_many_hauls
+}
