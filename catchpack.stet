@@ -60,6 +60,9 @@ export fn pack(tables: Tables, report: Report, max_size: Int) -> List<List<u8>> 
     carries(tables, result, checked_report(tables, report), report.hauls.size)
   }
 
+  claim never panics
+  claim terminates
+
   sorted = checked_report(tables, report)
   var messages = List<List<u8>>(), first: Size = 0
   loop {

@@ -139,6 +139,9 @@ export fn unpack(tables: Tables, message: [u8]) -> Record fails Unreadable {
     }
   }
 
+  claim never panics
+  claim terminates
+
   var at = 0
   version = leb128.read(message, edit at) else fail :damaged
   if version != tables.version { fail :other_version(version) }

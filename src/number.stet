@@ -81,7 +81,8 @@ pub fn Number.push(edit self, digit: Int, radix: Radix) {
   claim @value() == (old self).value() * radix + digit
   claim @value() % radix == digit and @value() / radix == (old self).value()
 
-  @nat = @nat.mul(Nat.from_u64(u64(radix))).add(Nat.from_u64(u64(digit)))
+  // Unlike `Nat.mul`, this doesn't recurse, so the stack that a call needs is known.
+  @nat = @nat.to_integer().mul_int(radix).add_int(digit).magnitude
 }
 
 pub fn Number.pop(edit self, radix: Radix) -> Int {

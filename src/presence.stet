@@ -6,7 +6,7 @@
 
 must only panic explicitly
 
-import big { Nat, power }
+import big { Integer, power }
 import ./number { Number, Radix, above, digits_of, span }
 import ./order { is_ascending }
 
@@ -22,16 +22,16 @@ pub fn Presence.new(species_count: Size) -> Presence {
 
   claim result.species_count == species_count
 
-  radix = Nat.from_u64(u64(species_count))
-  mask_span = Nat.from_u64(2).pow(species_count)
-  var longest_list: Size = 0, next_span = radix
+  mask_span = Integer.from_int(1).shl(species_count)
+  var longest_list: Size = 0, next_span = Integer.from_int(species_count)
   while longest_list < species_count and next_span.compare(mask_span) <= 0 {
+    decreases species_count - longest_list
     invariant longest_list <= species_count
     invariant next_span.value() == power(species_count, longest_list + 1)
     invariant power(species_count, longest_list) <= power(2, species_count)
 
     longest_list += 1
-    next_span = next_span.mul(radix)
+    next_span = next_span.mul_int(species_count)
   }
 
   prove every size in 0..=species_count {

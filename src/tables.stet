@@ -94,6 +94,9 @@ export fn Tables.new(definition: Definition) -> Tables fails BadTables {
       and is_permutation(result.species, definition.species)
   }
 
+  claim never panics
+  claim terminates
+
   Definition { version, vessels, days, max_hauls, .. } = definition
   areas = definition.areas.sorted()
   gears = definition.gears.sorted()
