@@ -1,0 +1,184 @@
+// Compares `pack` with a slow, plain packer, on random tables and reports. The proofs show that
+// reading undoes writing. This shows that what's written is the format in README.md, and that a
+// message is only ended, or a report refused, when the next haul really doesn't fit.
+
+import random { Rng }
+import /catchpack { Report, pack }
+import /src/hauls { Catch, Haul }
+import /src/message { unpack }
+import /src/tables { Definition, Range, Species, Tables }
+
+data Digit { value: Int, radix: Int }
+
+// Returns the bytes of the number that has these digits, lowest first, and a 1 above them.
+fn plain_bytes(digits: [Digit]) -> List<u8> {
+  var bytes: List<u8> = [1]
+  for digit in reverse digits {
+    var carry = digit.value
+    for edit byte in bytes {
+      carry += Int(byte) * digit.radix
+      byte = u8(carry % 256)
+      carry /= 256
+    }
+
+    while carry > 0 {
+      bytes.push(u8(carry % 256))
+      carry /= 256
+    }
+  }
+
+  bytes.reversed()
+}
+
+fn ranged(value: Int, range: Range) -> Digit {
+  Digit { value: value - range.min, radix: Int(range.max) - range.min + 1 }
+}
+
+fn coded(code: Int, codes: [Int]) -> Digit {
+  Digit { value: codes.count(other => other < code), radix: codes.size }
+}
+
+fn is_list_shorter(size: Int, species_count: Int) -> Bool {
+  list = plain_bytes(List.filled(size, Digit { value: 0, radix: species_count }))
+  mask = plain_bytes(List.filled(species_count, Digit { value: 0, radix: 2 }))
+  (list.size, list) <= (mask.size, mask)
+}
+
+fn haul_digits(definition: Definition, haul: Haul) -> List<Digit> {
+  codes = definition.species.map(entry => entry.code).sorted()
+  caught = haul.catches.map(item => item.species).sorted()
+  list_sizes =
+    List.filled_by(codes.size + 1, size => size).count(size => is_list_shorter(size, codes.size))
+
+  var digits: List<Digit> = [coded(haul.area, definition.areas), coded(haul.gear, definition.gears)]
+  if is_list_shorter(caught.size, codes.size) {
+    digits.push(Digit { value: caught.size, radix: list_sizes + 1 })
+    for code in caught { digits.push(coded(code, codes)) }
+  } else {
+    digits.push(Digit { value: list_sizes, radix: list_sizes + 1 })
+    for code in codes {
+      digits.push(Digit { value: Int(caught.has(code)), radix: 2 })
+    }
+  }
+
+  for item in haul.catches.sorted_by(item => item.species) {
+    for entry in definition.species {
+      if entry.code == item.species { digits.push(ranged(item.kg, entry.kg)) }
+    }
+  }
+
+  digits
+}
+
+fn plain_message(definition: Definition, report: Report, first: Int, end: Int) -> List<u8> {
+  var digits: List<Digit> = [
+    ranged(report.vessel, definition.vessels),
+    ranged(report.day, definition.days),
+    Digit { value: report.hauls.size, radix: Int(definition.max_hauls) + 1 },
+    Digit { value: first, radix: max(report.hauls.size, 1) },
+  ]
+
+  for haul in reverse report.hauls[first..end] { digits.append(haul_digits(definition, haul)) }
+
+  var mark = List<u8>(), version = definition.version
+  while version >= 128 {
+    mark.push(u8(128 + version % 128))
+    version /= 128
+  }
+
+  mark + [u8(version)] + plain_bytes(digits)
+}
+
+// Returns none if the report can't be sent in messages of this size.
+fn plain_pack(definition: Definition, report: Report, max_size: Int) -> List<List<u8>>? {
+  var messages = List<List<u8>>(), first = 0
+  while messages.is_empty() or first < report.hauls.size {
+    var end = min(first + 1, report.hauls.size)
+    if plain_message(definition, report, first, end).size > max_size { return none }
+    while end < report.hauls.size
+        and plain_message(definition, report, first, end + 1).size <= max_size {
+      end += 1
+    }
+
+    messages.push(plain_message(definition, report, first, end))
+    first = end
+  }
+
+  messages
+}
+
+fn pick(edit rng: Rng, choices: [Int]) -> Int { choices[rng.below(choices.size)] }
+
+fn random_range(edit rng: Rng) -> Range {
+  size = pick(edit rng, [1, 2, 256, 1000, 50_000, 1 << 32])
+  low = rng.below((1 << 32) - size + 1)
+  Range { min: u32(low), max: u32(low + size - 1) }
+}
+
+fn random_in(edit rng: Rng, range: Range) -> Int {
+  inside = range.min + rng.below(Int(range.max) - range.min + 1)
+  pick(edit rng, [Int(range.min), Int(range.max), inside])
+}
+
+fn random_codes(edit rng: Rng, most: Int) -> List<Int> {
+  var codes = List.filled_by(1 + rng.below(most), i => 7 * i - 20 + rng.below(7))
+  rng.shuffle(edit codes)
+  codes
+}
+
+fn random_definition(edit rng: Rng, version: u64) -> Definition {
+  Definition {
+    version,
+    vessels: random_range(edit rng),
+    days: random_range(edit rng),
+    max_hauls: u32(pick(edit rng, [6, 99, 0xffff_ffff])),
+    areas: random_codes(edit rng, 9),
+    gears: random_codes(edit rng, 3),
+    species: random_codes(edit rng, 20).map(code => Species { code, kg: random_range(edit rng) }),
+  }
+}
+
+fn random_haul(edit rng: Rng, definition: Definition) -> Haul {
+  caught = definition.species.first_items(rng.below(definition.species.size + 1))
+  Haul {
+    area: pick(edit rng, definition.areas),
+    gear: pick(edit rng, definition.gears),
+    catches: caught.map(entry => Catch { species: entry.code, kg: random_in(edit rng, entry.kg) }),
+  }
+}
+
+fn random_report(edit rng: Rng, definition: Definition) -> Report {
+  Report {
+    vessel: random_in(edit rng, definition.vessels),
+    day: random_in(edit rng, definition.days),
+    hauls: List.filled_by(rng.below(7), _ => random_haul(edit rng, definition)),
+  }
+}
+
+test "pack gives the plain packer's bytes, and refuses when it does" (seed: Int, version: u64) {
+  var rng = random.new(seed)
+  definition = random_definition(edit rng, version)
+  report = random_report(edit rng, definition)
+  max_size = rng.below(100)
+  tables = Tables.new(definition)
+
+  if plain_pack(definition, report, max_size) is some(messages) {
+    expect pack(tables, report, max_size) == messages
+  } else {
+    expect pack(tables, report, max_size) fails :haul_too_long(_) | :header_too_long(_)
+  }
+}
+
+test "whatever is read from random bytes is a report that the tables allow" (seed: Int) {
+  var rng = random.new(seed)
+  definition = Definition { ..random_definition(edit rng, 1), max_hauls: 2 }
+  tables = Tables.new(definition)
+  for size in 0..40 {
+    record = unpack(tables, concat([[1], List.filled_by(size, _ => u8(rng.below(256)))])) catch _ {
+      continue
+    }
+
+    report = Report { vessel: record.header.vessel, day: record.header.day, hauls: record.hauls }
+    expect unpack(tables, pack(tables, report, 1000)[0]).hauls == record.hauls
+  }
+}
