@@ -42,6 +42,9 @@ Refusal is Shown {
   }
 }
 
+// Says what to correct, counting hauls from 1. The caller owns the text.
+export fn Refusal.describe(self) -> Text { "{self}" }
+
 // Checks a report, and packs it into messages of at most `max_size` bytes each. A report with no
 // hauls takes one message. If anything in it is refused, so is the whole report. The caller owns
 // the messages.

@@ -38,6 +38,9 @@ Unreadable is Shown {
   }
 }
 
+// Says why the message wasn't read. The caller owns the text.
+export fn Unreadable.describe(self) -> Text { "{self}" }
+
 // Whether the tables allow a header, and its report has room for that many hauls in this message.
 // Only a day with no hauls has a message with none.
 pub spec fn is_possible(tables: Tables, header: Header, size: Int) -> Bool {

@@ -63,6 +63,9 @@ BadTables is Shown {
   }
 }
 
+// Says what's wrong with the definition. The caller owns the text.
+export fn BadTables.describe(self) -> Text { "{self}" }
+
 // Tables that have been checked. Their lists are sorted by code, so two programs agree on each
 // entry's position even if they listed the entries in different orders.
 pub type Tables {

@@ -1,0 +1,90 @@
+// The program aboard. It reads a day's hauls, one on each line as `AREA GEAR SPECIES:KG ...`, and
+// prints each message in hex, where a real one would hand it to the modem.
+#include <errno.h>
+#include <stdio.h>
+#include <stdlib.h>
+#include <string.h>
+
+#include "tables.h"
+
+static const char blanks[] = " \t\r\n";
+
+static void give_up(const char *why, const char *word) {
+  fprintf(stderr, "boat: %s%s\n", why, word);
+  exit(2);
+}
+
+static int64_t parse_number(const char *word) {
+  if (!word) give_up("a haul needs an area and a gear", "");
+  char *end;
+  errno = 0;
+  long long number = strtoll(word, &end, 10);
+  if (errno || end == word || *end) give_up("can't read this as a whole number: ", word);
+  return number;
+}
+
+static void *resized(void *block, size_t count, size_t item_size) {
+  block = realloc(block, count * item_size);
+  if (!block) give_up("out of memory", "");
+  return block;
+}
+
+static catchpack_Haul parse_haul(char *line) {
+  catchpack_Haul haul = {0};
+  haul.area = parse_number(strtok(line, blanks));
+  haul.gear = parse_number(strtok(NULL, blanks));
+
+  catchpack_CatchList *catches = &haul.catches;
+  for (char *word; (word = strtok(NULL, blanks));) {
+    char *colon = strchr(word, ':');
+    if (!colon) give_up("can't read this as SPECIES:KG: ", word);
+    *colon = 0;
+    catches->data = resized(catches->data, catches->size + 1, sizeof *catches->data);
+    catches->data[catches->size++] =
+        (catchpack_Catch){.species = parse_number(word), .kg = parse_number(colon + 1)};
+  }
+  return haul;
+}
+
+static catchpack_HaulList read_hauls(void) {
+  catchpack_HaulList hauls = {0};
+  char *line = NULL;
+  size_t room = 0;
+  for (ssize_t size; (size = getline(&line, &room, stdin)) >= 0;) {
+    if (strlen(line) != (size_t)size) give_up("a line has a zero byte", "");
+    if (!line[strspn(line, blanks)]) continue;
+    hauls.data = resized(hauls.data, hauls.size + 1, sizeof *hauls.data);
+    hauls.data[hauls.size++] = parse_haul(line);
+  }
+  if (!feof(stdin)) give_up("can't read the hauls: ", strerror(errno));
+  free(line);
+  return hauls;
+}
+
+static void send_message(catchpack_U8List message) {
+  for (size_t i = 0; i < message.size; i++) printf("%02x", message.data[i]);
+  putchar('\n');
+}
+
+int main(int argc, char **argv) {
+  if (argc != 4) give_up("usage: boat VESSEL DAY MAX_BYTES < HAULS", "");
+  catchpack_Report report = {.vessel = parse_number(argv[1]), .day = parse_number(argv[2])};
+  int64_t max_size = parse_number(argv[3]);
+  report.hauls = read_hauls();
+
+  catchpack_Tables tables = load_tables();
+  catchpack_U8ListListOrRefusal packed = catchpack_pack(&tables, &report, max_size);
+  bool is_packed = packed.kind == catchpack_U8ListListOrRefusal_ok;
+  if (is_packed) {
+    for (size_t i = 0; i < packed.ok.size; i++) send_message(packed.ok.data[i]);
+    catchpack_drop_U8ListList(&packed.ok);
+  } else {
+    complain("boat", catchpack_Refusal_describe(&packed.failed));
+  }
+
+  catchpack_drop_Tables(&tables);
+  for (size_t i = 0; i < report.hauls.size; i++) free(report.hauls.data[i].catches.data);
+  free(report.hauls.data);
+  if (fflush(stdout) || ferror(stdout)) give_up("can't write the messages", "");
+  return is_packed ? 0 : 1;
+}

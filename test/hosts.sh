@@ -1,0 +1,68 @@
+#!/bin/sh
+# Builds the library and its callers in C, and tests them. It runs in the package's folder.
+set -eu
+
+work=$(mktemp -d)
+trap 'rm -rf "$work"' EXIT
+
+stet build --lib c catchpack.stet -o "$work/lib"
+for program in boat office; do
+  cc -O2 -Wall -Wextra -Werror -iquote "$work/lib" "hosts/c/$program.c" hosts/c/tables.c \
+    "$work/lib/libcatchpack.a" -pthread -o "$work/$program"
+done
+
+cp hosts/c/day.txt "$work"
+cd "$work"
+
+# check STATUS OUTPUT COMMAND: the command has to exit with that status, and print just that.
+check() {
+  status=0
+  output=$(sh -c "$3" 2>&1) || status=$?
+  if [ "$status" != "$1" ] || [ "$output" != "$2" ]; then
+    printf 'FAILED: %s\nIt exited with %s, and printed:\n%s\n' "$3" "$status" "$output"
+    exit 1
+  fi
+}
+
+first_three='vessel 1277, day 20825, haul 1 of 4: 522 6 1:4210 2:960 21:38
+vessel 1277, day 20825, haul 2 of 4: 522 6 1:3890 2:1475
+vessel 1277, day 20825, haul 3 of 4: 523 6'
+last='vessel 1277, day 20825, haul 4 of 4: 573 6 1:12040 2:310 3:2200 5:7350 6:95 8:41 9:160'
+
+# A day arrives whole, in one message or in two, and either of those can be lost.
+check 0 "$first_three
+$last" './boat 1277 20825 340 < day.txt | ./office'
+./boat 1277 20825 30 < day.txt > sent
+check 0 "$first_three" 'sed 2d sent | ./office'
+check 0 "$last" 'sed 1d sent | ./office'
+check 0 'vessel 1277, day 20825, no hauls' './boat 1277 20825 30 < /dev/null | ./office'
+
+# Boats at sea keep an old build, so the bytes of a message must never change.
+check 0 '013d43b06bb0cbd76ca4cc1d334861ab8295b5eeb4
+012dff47c41568c75415953367075a620a778ad3ab9c' 'cat sent'
+
+# A report that's refused sends nothing.
+check 1 'boat: haul 5: 501 kg is out of range for species 21' \
+  '(cat day.txt; echo 522 6 21:501) | ./boat 1277 20825 30'
+check 1 'boat: haul 1: 4294967297 kg is out of range for species 1' \
+  'echo 522 6 1:4294967297 | ./boat 1277 20825 30'
+check 1 "boat: haul 1: area 999 isn't in the tables" 'echo 999 6 | ./boat 1277 20825 30'
+check 1 "boat: haul 1: gear 4 isn't in the tables" 'echo 522 4 | ./boat 1277 20825 30'
+check 1 "boat: haul 1: species 99 isn't in the tables" 'echo 522 6 99:1 | ./boat 1277 20825 30'
+check 1 'boat: haul 1: species 1 is listed twice' 'echo 522 6 1:5 1:5 | ./boat 1277 20825 30'
+check 1 "boat: the vessel is outside the tables' range" './boat 0 20825 30 < day.txt'
+check 1 "boat: the day is outside the tables' range" './boat 1277 0 30 < day.txt'
+check 1 'boat: the report has more hauls than the tables allow' \
+  'yes 522 6 2> /dev/null | head -n 100 | ./boat 1277 20825 30'
+check 1 'boat: haul 4 needs a message of 22 bytes' './boat 1277 20825 20 < day.txt'
+check 1 'boat: a report with no hauls needs a message of 5 bytes' './boat 1277 20825 4 < /dev/null'
+check 2 "boat: can't read this as a whole number: 12.5" 'echo 522 6 1:12.5 | ./boat 1277 20825 30'
+check 2 "boat: can't read this as SPECIES:KG: 1" 'echo 522 6 1 | ./boat 1277 20825 30'
+check 2 'boat: a haul needs an area and a gear' 'echo 522 | ./boat 1277 20825 30'
+
+# A message that can't be read doesn't stop the next.
+check 1 "office: line 1: the message needs version 2 of the tables
+$last" 'sed 1s/^01/02/ sent | ./office'
+check 1 "office: line 1: the message is damaged
+$last" 'sed 1s/..$// sent | ./office'
+check 1 "office: line 1: this isn't hex" 'echo 01xy | ./office'
