@@ -6,13 +6,14 @@ work=$(mktemp -d)
 trap 'rm -rf "$work"' EXIT
 
 stet build --lib c catchpack.stet -o "$work/lib"
-for program in boat office; do
+for program in boat office tests; do
   cc -O2 -Wall -Wextra -Werror -iquote "$work/lib" "hosts/c/$program.c" hosts/c/tables.c \
     "$work/lib/libcatchpack.a" -pthread -o "$work/$program"
 done
 
 cp hosts/c/day.txt "$work"
 cd "$work"
+./tests
 
 # check STATUS OUTPUT COMMAND: the command has to exit with that status, and print just that.
 check() {

@@ -1,0 +1,218 @@
+// Tests the library through its C interface.
+#include <pthread.h>
+#include <stdio.h>
+#include <stdlib.h>
+#include <string.h>
+
+#include "tables.h"
+
+#define EXPECT(condition)                                                     \
+  do {                                                                        \
+    if (!(condition)) {                                                       \
+      fprintf(stderr, "%s:%d: FAILED: %s\n", __FILE__, __LINE__, #condition); \
+      exit(1);                                                                \
+    }                                                                         \
+  } while (0)
+
+// Returns a number below `limit`. A seed always gives the same series.
+static size_t below(uint64_t *seed, size_t limit) {
+  *seed = *seed * 6364136223846793005u + 1442695040888963407u;
+  return (size_t)(*seed >> 32) % limit;
+}
+
+// Returns a report in which each haul has about `percent` in 100 of the species, in their order.
+static catchpack_Report random_report(uint64_t *seed, const catchpack_Definition *definition,
+                                      size_t haul_count, size_t percent) {
+  catchpack_Haul *hauls = calloc(haul_count + 1, sizeof *hauls);
+  EXPECT(hauls);
+  for (size_t i = 0; i < haul_count; i++) {
+    hauls[i].area = definition->areas.data[below(seed, definition->areas.size)];
+    hauls[i].gear = definition->gears.data[below(seed, definition->gears.size)];
+    catchpack_CatchList *catches = &hauls[i].catches;
+    catches->data = calloc(definition->species.size, sizeof *catches->data);
+    EXPECT(catches->data);
+    for (size_t k = 0; k < definition->species.size; k++) {
+      if (below(seed, 100) >= percent) continue;
+      catchpack_Species entry = definition->species.data[k];
+      int64_t kg = entry.kg.min + (int64_t)below(seed, (size_t)entry.kg.max - entry.kg.min + 1);
+      catches->data[catches->size++] = (catchpack_Catch){.species = entry.code, .kg = kg};
+    }
+  }
+  return (catchpack_Report){.vessel = definition->vessels.max,
+                            .day = definition->days.max,
+                            .hauls = {.data = hauls, .size = haul_count}};
+}
+
+static void free_report(catchpack_Report *report) {
+  for (size_t i = 0; i < report->hauls.size; i++) free(report->hauls.data[i].catches.data);
+  free(report->hauls.data);
+}
+
+static bool is_same_haul(catchpack_Haul a, catchpack_Haul b) {
+  if (a.area != b.area || a.gear != b.gear || a.catches.size != b.catches.size) return false;
+  return !a.catches.size || !memcmp(a.catches.data, b.catches.data, a.catches.size * sizeof(catchpack_Catch));
+}
+
+static catchpack_RecordOrUnreadable unpack(const catchpack_Tables *tables, const uint8_t *bytes, size_t size) {
+  return catchpack_unpack(tables, (catchpack_Bytes){.data = bytes, .size = size});
+}
+
+// Packs a report, reads its messages from the last to the first, and frees it.
+static void expect_round_trip(const catchpack_Tables *tables, catchpack_Report report, int64_t max_size) {
+  catchpack_U8ListListOrRefusal packed = catchpack_pack(tables, &report, max_size);
+  EXPECT(packed.kind == catchpack_U8ListListOrRefusal_ok);
+
+  size_t end = report.hauls.size;
+  for (size_t m = packed.ok.size; m-- > 0;) {
+    catchpack_U8List message = packed.ok.data[m];
+    EXPECT((int64_t)message.size <= max_size);
+    catchpack_RecordOrUnreadable read = unpack(tables, message.data, message.size);
+    EXPECT(read.kind == catchpack_RecordOrUnreadable_ok);
+
+    catchpack_Header header = read.ok.header;
+    EXPECT(header.vessel == report.vessel && header.day == report.day);
+    EXPECT((size_t)header.haul_count == report.hauls.size);
+    EXPECT((size_t)header.first_haul + read.ok.hauls.size == end);
+    end = (size_t)header.first_haul;
+    for (size_t i = 0; i < read.ok.hauls.size; i++) {
+      EXPECT(is_same_haul(read.ok.hauls.data[i], report.hauls.data[end + i]));
+    }
+    catchpack_drop_Record(&read.ok);
+  }
+
+  EXPECT(end == 0);
+  catchpack_drop_U8ListList(&packed.ok);
+  free_report(&report);
+}
+
+static void *send_random_days(void *tables) {
+  uint64_t seed = 1;
+  for (size_t haul_count = 0; haul_count <= sample_definition.max_hauls; haul_count++) {
+    catchpack_Report report = random_report(&seed, &sample_definition, haul_count, below(&seed, 101));
+    expect_round_trip(tables, report, 50 + (int64_t)below(&seed, 291));
+  }
+  return NULL;
+}
+
+static void test_threads_share_tables(catchpack_Tables *tables) {
+  pthread_t threads[4];
+  for (size_t i = 0; i < COUNT(threads); i++) {
+    EXPECT(!pthread_create(&threads[i], NULL, send_random_days, tables));
+  }
+  for (size_t i = 0; i < COUNT(threads); i++) EXPECT(!pthread_join(threads[i], NULL));
+}
+
+static void test_fullest_day(const catchpack_Tables *tables) {
+  int64_t sizes[] = {50, 340, 1960, INT64_MAX};
+  for (size_t i = 0; i < COUNT(sizes); i++) {
+    uint64_t seed = i;
+    expect_round_trip(tables, random_report(&seed, &sample_definition, 99, 100), sizes[i]);
+  }
+}
+
+static void test_large_tables(void) {
+  static catchpack_Species species[13000];
+  for (size_t i = 0; i < COUNT(species); i++) {
+    species[i] = (catchpack_Species){.code = (int64_t)i, .kg = {.min = 0, .max = UINT32_MAX}};
+  }
+
+  catchpack_Definition definition = sample_definition;
+  definition.species = (catchpack_SpeciesList)LIST(species);
+  catchpack_TablesOrBadTables made = catchpack_Tables_new(&definition);
+  EXPECT(made.kind == catchpack_TablesOrBadTables_ok);
+
+  // The first report's hauls use lists, and the second's use masks.
+  uint64_t seed = 2;
+  expect_round_trip(&made.ok, random_report(&seed, &definition, 99, 1), 1960);
+  expect_round_trip(&made.ok, random_report(&seed, &definition, 3, 10), 10000);
+  catchpack_drop_Tables(&made.ok);
+}
+
+static void test_refused_weight(const catchpack_Tables *tables) {
+  catchpack_Catch catches[] = {{.species = 21, .kg = 501}, {.species = 1, .kg = 7}};
+  catchpack_Haul hauls[] = {{.area = 522, .gear = 6}, {.area = 522, .gear = 6, .catches = LIST(catches)}};
+  catchpack_Report report = {.vessel = 1277, .day = 20825, .hauls = LIST(hauls)};
+
+  catchpack_U8ListListOrRefusal packed = catchpack_pack(tables, &report, 340);
+  EXPECT(packed.kind == catchpack_U8ListListOrRefusal_failed);
+  EXPECT(packed.failed.kind == catchpack_Refusal_bad_haul && packed.failed.bad_haul.position == 1);
+  catchpack_HaulProblem problem = packed.failed.bad_haul.problem;
+  EXPECT(problem.kind == catchpack_HaulProblem_weight_out_of_range);
+  EXPECT(problem.weight_out_of_range.species == 21 && problem.weight_out_of_range.kg == 501);
+
+  // Once it's corrected it's packed, and the library sorts its own copy of the catches.
+  catches[0].kg = 500;
+  packed = catchpack_pack(tables, &report, 340);
+  EXPECT(packed.kind == catchpack_U8ListListOrRefusal_ok && catches[0].species == 21);
+  catchpack_drop_U8ListList(&packed.ok);
+}
+
+static void test_bad_tables(void) {
+  int64_t gears[] = {6, 1, 6};
+  catchpack_Definition definition = sample_definition;
+  definition.gears = (catchpack_IntList)LIST(gears);
+  catchpack_TablesOrBadTables made = catchpack_Tables_new(&definition);
+  EXPECT(made.kind == catchpack_TablesOrBadTables_failed);
+
+  const char expected[] = "gear 6 is listed twice";
+  catchpack_Text text = catchpack_BadTables_describe(&made.failed);
+  EXPECT(text.size == strlen(expected) && !memcmp(text.data, expected, text.size));
+  catchpack_drop_Text(&text);
+}
+
+static void test_other_versions(const catchpack_Tables *tables) {
+  for (uint8_t version = 2; version < 128; version++) {
+    uint8_t message[] = {version, 0x2d, 0xff, 0x47, 0xc4};
+    catchpack_RecordOrUnreadable read = unpack(tables, message, sizeof message);
+    EXPECT(read.kind == catchpack_RecordOrUnreadable_failed);
+    EXPECT(read.failed.kind == catchpack_Unreadable_other_version && read.failed.other_version == version);
+  }
+}
+
+static bool is_read(const catchpack_Tables *tables, const uint8_t *bytes, size_t size) {
+  catchpack_RecordOrUnreadable read = unpack(tables, bytes, size);
+  if (read.kind == catchpack_RecordOrUnreadable_failed) return false;
+  catchpack_drop_Record(&read.ok);
+  return true;
+}
+
+// There's no checksum, so some damage gets through. This keeps README.md's figure for it honest.
+static void test_damage(const catchpack_Tables *tables) {
+  uint64_t seed = 3;
+  size_t tried = 0, missed = 0;
+  for (int day = 0; day < 200; day++) {
+    catchpack_Report report = random_report(&seed, &sample_definition, 1 + below(&seed, 8), 20);
+    catchpack_U8ListListOrRefusal packed = catchpack_pack(tables, &report, 340);
+    EXPECT(packed.kind == catchpack_U8ListListOrRefusal_ok);
+    catchpack_U8List message = packed.ok.data[0];
+    for (size_t at = 0; at < message.size; at++, tried += 2) {
+      uint8_t bit = (uint8_t)(1 << below(&seed, 8));
+      missed += is_read(tables, message.data, at);
+      message.data[at] ^= bit;
+      missed += is_read(tables, message.data, message.size);
+      message.data[at] ^= bit;
+    }
+    catchpack_drop_U8ListList(&packed.ok);
+    free_report(&report);
+  }
+
+  printf("%zu of %zu damaged messages were read\n", missed, tried);
+  EXPECT(missed * 100 < tried * 3);
+  EXPECT(!is_read(tables, NULL, 0));
+
+  static uint8_t huge[1 << 20];
+  memset(huge, 1, sizeof huge);
+  EXPECT(!is_read(tables, huge, sizeof huge));
+}
+
+int main(void) {
+  catchpack_Tables tables = load_tables();
+  test_threads_share_tables(&tables);
+  test_fullest_day(&tables);
+  test_large_tables();
+  test_refused_weight(&tables);
+  test_bad_tables();
+  test_other_versions(&tables);
+  test_damage(&tables);
+  catchpack_drop_Tables(&tables);
+}
