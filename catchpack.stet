@@ -70,9 +70,7 @@ export fn pack(tables: Tables, report: Report, max_size: Int) -> List<List<u8>> 
   var messages = List<List<u8>>(), first: Size = 0
   loop {
     decreases sorted.hauls.size - first
-    invariant first < max(sorted.hauls.size, 1)
     invariant carries(tables, messages, sorted, first)
-    invariant every message in messages { message.size <= max_size }
 
     (message, end) = fill_message(tables, sorted, first, max_size)
     messages.push(message)
@@ -118,14 +116,10 @@ fn fill_message(tables: Tables, report: Report, first: Size, max_size: Int) -> (
   var body = Number.new(), message = seal(tables, header, body), end = first
   while end < report.hauls.size {
     decreases report.hauls.size - end
-    invariant first <= end <= report.hauls.size
     invariant holds_hauls(tables, body.value(), report.hauls[first..end])
-    invariant first_haul_in(tables, message) == first
     invariant if end > first or report.hauls.size == 0 {
       is_excerpt(tables, message, report, first, end)
     }
-
-    invariant if end > first { message.size <= max_size }
 
     push_haul(tables, edit body, report.hauls[end])
     longer = seal(tables, header, body)

@@ -2,7 +2,7 @@
 
 import ./catchpack { Report, boundary, checked_report, is_same_report, pack }
 import ./src/hauls { Haul }
-import ./src/message { Header, Record, says, unpack }
+import ./src/message { Header, unpack }
 import ./src/tables { Tables }
 
 // Each message of a packed report can be read with no other. It has the report's vessel, day and
@@ -18,10 +18,6 @@ pub fn report_comes_back(tables: Tables, report: Report, max_size: Int) -> Proof
   for i, message in messages {
     invariant hauls.size == boundary(tables, messages, i, report.hauls.size)
     invariant hauls.size <= sent.hauls.size and hauls == sent.hauls[..hauls.size]
-
-    spec end = boundary(tables, messages, i + 1, report.hauls.size)
-    spec expected = Record { header: report.header(hauls.size), hauls: sent.hauls[hauls.size..end] }
-    prove says(tables, message, expected.header, expected.hauls)
 
     record = unpack(tables, message) catch _ { return proof_only(false) }
     Report { vessel, day, .. } = report

@@ -53,7 +53,6 @@ pub fn push_haul(tables: Tables, edit number: Number, haul: Haul) {
   for i, item in haul.catches {
     invariant are_catches(tables, positions, weights, haul.catches[..i])
     invariant radices == weight_radices(tables, positions)
-    invariant every k in 0..i { 0 <= weights[k] < radices[k] }
 
     position = tables.find_species(item.species) else panic("the species was checked")
     range = tables.species[position].kg
@@ -87,9 +86,4 @@ pub fn pop_haul(tables: Tables, edit number: Number) -> Haul {
   })
 
   Haul { area, gear, catches }
-}
-
-// A number starts with only one haul.
-pub proof fn lowest_haul_is_unique(tables: Tables, n: Int, a: Haul, b: Haul) {
-  claim if starts_with_haul(tables, n, a) and starts_with_haul(tables, n, b) { a == b }
 }

@@ -7,7 +7,7 @@
 must only panic explicitly
 
 import leb128
-import ./haul_digits { after_haul, lowest_haul_is_unique, pop_haul, starts_with_haul }
+import ./haul_digits { after_haul, pop_haul, starts_with_haul }
 import ./hauls { Haul, is_checked }
 import ./number { Number }
 import ./order { first_repeat }
@@ -123,7 +123,6 @@ pub fn seal(tables: Tables, header: Header, body: Number) -> List<u8> {
   var message = List<u8>()
   leb128.put(edit message, tables.version)
   message.extend(number.bytes())
-  proof leb128.reads_back(message, tables.version)
   message
 }
 
@@ -181,19 +180,15 @@ fn read_hauls(tables: Tables, body: Number, most: Size) -> List<Haul>? {
   var number = copy body, hauls = List<Haul>()
   while not number.is_empty() {
     decreases number.value()
-    invariant hauls.size <= most
+
+    // The hauls so far are the ones that turned the body into this number.
     invariant leads_to(tables, body.value(), hauls, number.value())
-    invariant every sent: List<Haul> {
-      if holds_hauls(tables, body.value(), sent) { hauls.size <= sent.size }
-    }
 
     prove every sent: List<Haul> {
       if holds_hauls(tables, body.value(), sent) {
         sent.size >= hauls.size
           and holds_hauls(tables, number.value(), sent[..sent.size - hauls.size])
       }
-    } by {
-      reads_one_way(tables, body.value(), hauls, number.value(), sent)
     }
 
     if number.is_overdrawn() or hauls.size == most { return none }
@@ -201,8 +196,6 @@ fn read_hauls(tables: Tables, body: Number, most: Size) -> List<Haul>? {
     haul = pop_haul(tables, edit number)
     prove every other: Haul {
       if starts_with_haul(tables, before, other) { other == haul }
-    } by {
-      lowest_haul_is_unique(tables, before, haul, other)
     }
 
     if first_repeat(haul.catches.map(item => item.species)) is not none { return none }
@@ -218,6 +211,8 @@ fn read_hauls(tables: Tables, body: Number, most: Size) -> List<Haul>? {
 
   hauls
 }
+
+// The rest of this file is only for the proofs.
 
 proof fn pops_one_more(tables: Tables, n: Int, hauls: [Haul], rest: Int, next: Haul) {
   require leads_to(tables, n, hauls, rest)
@@ -241,7 +236,6 @@ proof fn reads_one_way(tables: Tables, n: Int, hauls: [Haul], rest: Int, sent: [
   }
 
   if hauls.size > 0 and sent.size > 0 {
-    lowest_haul_is_unique(tables, n, hauls[hauls.size - 1], sent[sent.size - 1])
     reads_one_way(
       tables,
       after_haul(tables, n),

@@ -106,7 +106,6 @@ pub fn Number.push_all(edit self, digits: [Int], radices: [Radix]) {
 
   for i in reverse 0..digits.size {
     invariant digits_of(@value(), radices[i..]) == digits[i..]
-    invariant above(@value(), radices[i..]) == (old self).value()
     invariant @value() < ((old self).value() + 1) * span(radices[i..])
 
     @push(digits[i], radices[i])

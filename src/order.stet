@@ -13,8 +13,6 @@ pub fn first_repeat(codes: [Int]) -> Int? {
   claim (result is none) == is_ascending(codes)
 
   for i in 1..codes.size {
-    invariant is_ascending(codes[..min(i, codes.size)])
-
     if codes[i] <= codes[i - 1] { return codes[i] }
   }
 

@@ -10,6 +10,7 @@ import big { Integer, power }
 import ./number { Number, Radix, above, digits_of, span }
 import ./order { is_ascending }
 
+// How hauls name their species, for a table of one size.
 pub type Presence { pub readonly species_count: Size, longest_list: Size }
   claim 1 <= @species_count and @longest_list <= @species_count
   // A list is used exactly when it's no longer than the mask.
@@ -26,7 +27,6 @@ pub fn Presence.new(species_count: Size) -> Presence {
   var longest_list: Size = 0, next_span = Integer.from_int(species_count)
   while longest_list < species_count and next_span.compare(mask_span) <= 0 {
     decreases species_count - longest_list
-    invariant longest_list <= species_count
     invariant next_span.value() == power(species_count, longest_list + 1)
     invariant power(species_count, longest_list) <= power(2, species_count)
 
@@ -38,7 +38,6 @@ pub fn Presence.new(species_count: Size) -> Presence {
     (size <= longest_list) == (power(species_count, size) <= power(2, species_count))
   } by {
     power_grows(species_count, size, longest_list)
-    power_grows(species_count, longest_list + 1, size)
   }
 
   Presence { species_count, longest_list }
@@ -46,7 +45,7 @@ pub fn Presence.new(species_count: Size) -> Presence {
 
 fn Presence.mask_form(self) -> Int { @longest_list + 1 }
 
-pub fn Presence.form_radix(self) -> Radix { @longest_list + 2 }
+fn Presence.form_radix(self) -> Radix { @longest_list + 2 }
 
 // The radices of the digits that follow a form.
 spec fn Presence.radices(self, form: Int) -> [Radix] {
@@ -126,14 +125,15 @@ fn positions_of(mask: [Int]) -> List<Int> {
 
   var positions = List<Int>()
   for position, bit in mask {
-    invariant positions == ones_in(mask[..position])
-
     if bit == 1 { positions.push(position) }
   }
 
   positions
 }
 
+// The rest of this file is only for the proofs.
+
+// The positions at which a mask has a 1.
 spec fn ones_in(mask: [Int]) -> [Int] {
   claim is_ascending(result)
   claim every position in result { 0 <= position < mask.size and mask[position] == 1 }
@@ -157,6 +157,7 @@ proof fn power_grows(base: Int, low: Int, high: Int) {
   claim if base >= 1 and low <= high { power(base, low) <= power(base, high) }
 }
 
+// A haul can't have more species than the table does.
 proof fn ascending_fit(positions: [Int], count: Int) {
   require count >= 0, is_ascending(positions)
   require every position in positions { 0 <= position < count }
