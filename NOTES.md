@@ -13,3 +13,13 @@
 5. A message marked with another table version is never interpreted.
 6. No message is longer than the link allows.
 7. A haul names its species by a list or by a mask, whichever is shorter.
+
+## Other rules
+- One bad haul refuses the whole report, and nothing is sent. So does a haul that's too long for a message by itself.
+- A weight range belongs to a species, and applies to one haul whatever the gear. If a range begins at 0, a catch of 0 kg is kept, and isn't the same as leaving the species out.
+- A species that's listed twice in a haul is refused, and not added up.
+- A haul may have no catch. A day with no hauls takes one message.
+- Hauls keep their order, and each message takes as many as fit. A haul's catches come back in order of species code.
+- The tables also set the range of vessels and days, and the most hauls in a day. Their bounds are 32-bit numbers, and none is negative.
+- The library keeps nothing between calls. The office's program notices a lost or repeated message by its vessel, day and haul positions.
+- A message for another version is refused with that version's number, so an office that keeps older tables can try again with the right ones.

@@ -1,2 +1,87 @@
 # catchpack
-Packs a fishing boat's daily report into tiny satellite messages, each of which can be read alone. It's a library for programs in C.
+Packs a fishing boat's daily report into tiny satellite messages, each of which can be read if the others are lost. It's a library for programs in C. The boat and the office share tables of species, areas, gear and weight ranges, and each field is a digit of one large number, so none is rounded up to whole bits. The four hauls below take 38 bytes as one message.
+
+## Try it
+Build the library, and the two small callers in hosts/c:
+
+    stet release catchpack.stet --lib c -o dist/c
+    cc -O2 -iquote dist/c hosts/c/boat.c hosts/c/tables.c dist/c/libcatchpack.a -pthread -o dist/boat
+    cc -O2 -iquote dist/c hosts/c/office.c hosts/c/tables.c dist/c/libcatchpack.a -pthread -o dist/office
+
+Each line of hosts/c/day.txt is a haul, as `AREA GEAR SPECIES:KG ...`. This packs them for vessel 1277 on day 20825, in messages of at most 30 bytes, and then loses the first message:
+
+    $ dist/boat 1277 20825 30 < hosts/c/day.txt
+    013d43b06bb0cbd76ca4cc1d334861ab8295b5eeb4
+    012dff47c41568c75415953367075a620a778ad3ab9c
+    $ dist/boat 1277 20825 30 < hosts/c/day.txt | tail -n 1 | dist/office
+    vessel 1277, day 20825, haul 4 of 4: 573 6 1:12040 2:310 3:2200 5:7350 6:95 8:41 9:160
+
+## Call it from C
+| Call | Gives | Free that with |
+|-|-|-|
+| `catchpack_Tables_new(&definition)` | checked tables, which threads may share | `catchpack_drop_Tables` |
+| `catchpack_pack(&tables, &report, max_size)` | the messages | `catchpack_drop_U8ListList` |
+| `catchpack_unpack(&tables, message)` | a record: vessel, day, hauls, and their place in the report | `catchpack_drop_Record` |
+
+Each returns either `ok` or `failed`, and a failure owns no memory. dist/c/catchpack.h has the types, and a `_describe` function for each kind of failure. Leave `capacity` 0 in your own lists. Running out of memory aborts the process, unless the call is inside `catchpack_TRY`.
+
+This program uses the sample tables, and builds as the two above do. Put your office's own in hosts/c/tables.c, and **give them a new version whenever they change.**
+```c
+#include <stdio.h>
+#include "tables.h"
+
+int main(void) {
+  catchpack_Tables tables = load_tables();
+  catchpack_Catch catches[] = {{.species = 1, .kg = 4210}, {.species = 21, .kg = 38}};
+  catchpack_Haul hauls[] = {{.area = 522, .gear = 6, .catches = LIST(catches)}};
+  catchpack_Report report = {.vessel = 1277, .day = 20825, .hauls = LIST(hauls)};
+
+  catchpack_U8ListListOrRefusal packed = catchpack_pack(&tables, &report, 340);
+  if (packed.kind == catchpack_U8ListListOrRefusal_ok) {
+    for (size_t i = 0; i < packed.ok.size; i++) printf("send %zu bytes\n", packed.ok.data[i].size);
+    catchpack_drop_U8ListList(&packed.ok);
+  } else {
+    complain("refused", catchpack_Refusal_describe(&packed.failed));
+  }
+  catchpack_drop_Tables(&tables);
+}
+```
+
+The fullest day that the sample tables allow, 99 hauls of 18 species, packs or unpacks in under 10 ms. A message's time grows with the square of its size, so pass `unpack` nothing longer than your link carries.
+
+## A message
+It's the tables' version in LEB128, which is one byte up to 127, and then a number, highest byte first. These are the number's digits, from the lowest. A code's digit is its position among its table's sorted codes, and a ranged value's is its distance from the range's minimum.
+
+| Digit | Radix |
+|-|-|
+| vessel, then day | the size of its range |
+| how many hauls the report has | `max_hauls` + 1 |
+| the position of this message's first haul | that count, or 1 if it's 0 |
+| *for each haul, from the last to the first:* | |
+| area, then gear | the size of its table |
+| form: the size of a list, or L + 1 for a mask | L + 2 |
+| a list, with a digit for each species caught | S |
+| or a mask, with a digit for each species in the table | 2 |
+| a weight for each species caught | the size of that species' range |
+| *and on top,* a 1 that marks the end | |
+
+S is the number of species in the table, and L is the longest list, up to S, for which S^L ≤ 2^S. Species and weights go in order of code.
+
+**There's no checksum.** In the tests, about 2 in 100 messages that were cut short or had a bit flipped were read as something else. The link has to deliver a message intact or not at all.
+
+## What's proved
+For any tables and any report:
+- If a report is packed, each of its messages can be unpacked alone, and gives the vessel, the day, the number of hauls and the place of its own. Together they give each haul exactly once, with the same area, gear, species and weights. Only the order of a haul's catches may change.
+- A report is refused if it has a weight, a vessel, a day or a number of hauls out of range, an unknown code, or a species twice in one haul. Any other refusal is one that says a message would be too long.
+- No message is longer than `max_size`.
+- A message that's marked with another version is refused, whatever else it holds.
+- Whatever `unpack` returns, from any bytes, is allowed by the tables.
+- A haul's species take no more room in the number than the shorter of the list and the mask would, apart from the form's digit.
+- `Tables_new`, `pack` and `unpack` always end, and never panic, given enough memory and valid C pointers and sizes.
+
+The proofs rely on the claims of Stet's own big numbers and LEB128.
+
+## What's only tested
+- That the bytes are the format above, that a message is only ended or refused when the next haul doesn't fit, and so that good reports are packed at all. These are compared with a plain packer on random tables, and with messages worked by hand.
+- Which definitions `Tables_new` accepts, and the details in each refusal.
+- The C interface and the two callers, which test/hosts.sh builds and runs.
