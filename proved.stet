@@ -1,9 +1,9 @@
-// The law that ties `pack` to `unpack`. Nothing here is part of the library.
+// The laws that tie the library's calls together. Nothing here is part of the library.
 
 import ./catchpack { Report, boundary, checked_report, is_same_report, pack }
 import ./src/hauls { Haul }
 import ./src/message { Header, unpack }
-import ./src/tables { Tables }
+import ./src/tables { Definition, Tables }
 
 // Each message of a packed report can be read with no other. It has the report's vessel, day and
 // number of hauls, and says where its own hauls belong. Together they have each haul just once,
@@ -46,4 +46,23 @@ pub fn other_tables_refuse(aboard: Tables, ashore: Tables, report: Report, max_s
   }
 
   true
+}
+
+// A boat and an office that list the same entries in different orders get the same tables.
+pub fn order_is_ignored(aboard: Definition, ashore: Definition) -> Bool {
+  proved require aboard
+    == Definition { ..ashore, areas: aboard.areas, gears: aboard.gears, species: aboard.species }
+  proved require is_permutation(aboard.areas, ashore.areas)
+  proved require is_permutation(aboard.gears, ashore.gears)
+  proved require is_permutation(aboard.species, ashore.species)
+
+  claim result
+
+  first = Tables.new(aboard) catch _ { return true }
+  second = Tables.new(ashore) catch _ { return false }
+  proof permutation_sorted(first.areas, second.areas, (a, b) => a < b)
+  proof permutation_sorted(first.gears, second.gears, (a, b) => a < b)
+  proof permutation_sorted(first.species, second.species, (a, b) => a.code < b.code)
+  prove first.presence == second.presence
+  first == second
 }

@@ -8,9 +8,16 @@ pub spec fn is_ascending(numbers: [Int]) -> Bool {
   }
 }
 
+pub spec fn has_no_repeats(numbers: [Int]) -> Bool {
+  every j in 0..numbers.size {
+    every i in 0..j { numbers[i] != numbers[j] }
+  }
+}
+
 // Returns the first code that isn't above the one before it. In a sorted list, that's a repeat.
 pub fn first_repeat(codes: [Int]) -> Int? {
   claim (result is none) == is_ascending(codes)
+  claim if codes.is_sorted() and result is some(code) { codes.count_of(code) >= 2 }
 
   for i in 1..codes.size {
     if codes[i] <= codes[i - 1] { return codes[i] }

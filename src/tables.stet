@@ -4,7 +4,7 @@
 must only panic explicitly
 
 import ./number { Radix }
-import ./order { first_repeat, is_ascending }
+import ./order { first_repeat, has_no_repeats, is_ascending }
 import ./presence { Presence }
 
 // The numbers from `min` to `max`, including both.
@@ -66,6 +66,36 @@ BadTables is Shown {
 // Says what's wrong with the definition. The caller owns the text.
 export fn BadTables.describe(self) -> Text { "{self}" }
 
+// Whether every field has a possible value, and every code has one meaning.
+pub spec fn Definition.is_usable(self) -> Bool {
+  @vessels.min <= @vessels.max
+    and @days.min <= @days.max
+    and @areas.size >= 1
+    and @gears.size >= 1
+    and @species.size >= 1
+    and (every entry in @species { entry.kg.min <= entry.kg.max })
+    and has_no_repeats(@areas)
+    and has_no_repeats(@gears)
+    and has_no_repeats(@species.map(entry => entry.code))
+}
+
+// Whether what a refusal says about the definition is true.
+pub spec fn Definition.has_problem(self, problem: BadTables) -> Bool {
+  match problem {
+    :no_vessels => @vessels.min > @vessels.max
+    :no_days => @days.min > @days.max
+    :no_areas => @areas.size == 0
+    :no_gears => @gears.size == 0
+    :no_species => @species.size == 0
+    :no_weights(code) => any entry in @species {
+      entry.code == code and entry.kg.min > entry.kg.max
+    }
+    :repeated_area(code) => @areas.count_of(code) >= 2
+    :repeated_gear(code) => @gears.count_of(code) >= 2
+    :repeated_species(code) => @species.map(entry => entry.code).count_of(code) >= 2
+  }
+}
+
 // Tables that have been checked. Their lists are sorted by code, so two programs agree on each
 // entry's position even if they listed the entries in different orders.
 pub type Tables {
@@ -81,11 +111,15 @@ pub type Tables {
   claim @vessels.min <= @vessels.max and @days.min <= @days.max
   claim @areas.size >= 1 and @gears.size >= 1 and @species.size >= 1
   claim every entry in @species { entry.kg.min <= entry.kg.max }
+  claim is_ascending(@areas) and is_ascending(@gears)
   claim is_ascending(@species.map(entry => entry.code))
   claim @presence.species_count == @species.size
 
 // Checks the tables, and makes a copy of them to pack and unpack with.
 export fn Tables.new(definition: Definition) -> Tables fails BadTables {
+  claim succeeds == definition.is_usable()
+  claim if fails problem { definition.has_problem(problem) }
+
   // The tables say just what the definition does.
   claim if succeeds {
     result.version == definition.version
