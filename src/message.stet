@@ -91,6 +91,12 @@ pub spec fn is_marked(message: [u8], version: u64) -> Bool {
 // The number that follows a message's mark.
 spec fn number_in(message: [u8]) -> Int { big_endian(message[leb128.end(message, 0)..]) }
 
+// Whether a message's mark and its number each take as few bytes as they can.
+spec fn is_unpadded(message: [u8], version: u64) -> Bool {
+  mark = leb128.encoding(Int(version))
+  mark.is_prefix_of(message) and message.get(mark.size) != 0
+}
+
 // The position of a message's first haul in its report.
 pub spec fn first_haul_in(tables: Tables, message: [u8]) -> Int {
   counts = number_in(message) / tables.vessels.radix() / tables.days.radix()
@@ -101,6 +107,7 @@ pub spec fn first_haul_in(tables: Tables, message: [u8]) -> Int {
 pub spec fn says(tables: Tables, message: [u8], header: Header, hauls: [Haul]) -> Bool {
   n = number_in(message)
   is_marked(message, tables.version)
+    and is_unpadded(message, tables.version)
     and is_possible(tables, header, hauls.size)
     and starts_with_header(tables, n, header)
     and holds_hauls(tables, after_header(tables, n), hauls)
@@ -110,7 +117,7 @@ pub spec fn says(tables: Tables, message: [u8], header: Header, hauls: [Haul]) -
 pub fn seal(tables: Tables, header: Header, body: Number) -> List<u8> {
   proved require is_possible(tables, header, min(header.haul_count, 1))
 
-  claim is_marked(result, tables.version)
+  claim is_marked(result, tables.version) and is_unpadded(result, tables.version)
   spec n = number_in(result)
   claim starts_with_header(tables, n, header) and after_header(tables, n) == body.value()
 
@@ -120,10 +127,17 @@ pub fn seal(tables: Tables, header: Header, body: Number) -> List<u8> {
   number.push(header.day - tables.days.min, tables.days.radix())
   number.push(header.vessel - tables.vessels.min, tables.vessels.radix())
 
-  var message = List<u8>()
-  leb128.put(edit message, tables.version)
+  var message = mark_of(tables.version)
   message.extend(number.bytes())
   message
+}
+
+fn mark_of(version: u64) -> List<u8> {
+  claim result == leb128.encoding(Int(version))
+
+  var mark = List<u8>()
+  leb128.put(edit mark, version)
+  mark
 }
 
 // Reads one message, which needs no other. The caller owns the record.
@@ -147,6 +161,9 @@ export fn unpack(tables: Tables, message: [u8]) -> Record fails Unreadable {
   var at = 0
   version = leb128.read(message, edit at) else fail :damaged
   if version != tables.version { fail :other_version(version) }
+
+  // `seal` never pads a mark or a number, so padding shows that the bytes were changed on the way.
+  if not message.starts_with(mark_of(version)) or message.get(at) == 0 { fail :damaged }
 
   var number = Number.from_bytes(message[at..])
   header = pop_header(tables, edit number)

@@ -40,6 +40,18 @@ test "a message with no mark or no number is damaged" {
   expect unpack(small_tables(), each(List<u8>(), [0x87], [7], [7, 0], [7, 1])) fails :damaged
 }
 
+test "a message whose mark or number is padded is damaged" {
+  number = message_of(small_tables(), header, two_hauls())[1..]
+  expect unpack(small_tables(), concat([[7], number])) succeeds
+
+  padded: List<u8> = each([0x87, 0], [0x87, 0x80, 0], [7, 0], [7, 0, 0])
+  expect unpack(small_tables(), padded + number) fails :damaged
+}
+
+test "another version's mark is named even if it's padded" {
+  expect unpack(small_tables(), [0x88, 0, 1]) fails :other_version(8)
+}
+
 test "a message with more hauls than its report has left is damaged" {
   last = Header { ..header, first_haul: 4 }
   expect unpack(small_tables(), message_of(small_tables(), last, two_hauls())) fails :damaged

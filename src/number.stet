@@ -56,7 +56,7 @@ pub fn Number.from_bytes(bytes: [u8]) -> Number {
 
 // Returns the number in as few bytes as it takes, highest first.
 pub fn Number.bytes(self) -> List<u8> {
-  claim big_endian(result) == @value()
+  claim big_endian(result) == @value() and result.first() != 0
 
   @nat.bytes()
 }

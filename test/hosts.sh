@@ -66,4 +66,7 @@ check 1 "office: line 1: the message needs version 2 of the tables
 $last" 'sed 1s/^01/02/ sent | ./office'
 check 1 "office: line 1: the message is damaged
 $last" 'sed 1s/..$// sent | ./office'
+for padded in 8100 010000; do
+  check 1 'office: line 1: the message is damaged' "sed '1d; s/^01/$padded/' sent | ./office"
+done
 check 1 "office: line 1: this isn't hex" 'echo 01xy | ./office'
