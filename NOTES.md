@@ -23,4 +23,4 @@
 - The tables also set the range of vessels and days, and the most hauls in a day. Their bounds are 32-bit numbers, and none is negative.
 - The library keeps nothing between calls. The office's program notices a lost or repeated message by its vessel, day and haul positions.
 - A message for another version is refused with that version's number, so an office that keeps older tables can try again with the right ones.
-- A message whose version or number is padded with needless bytes is refused as damaged, since `pack` never writes one.
+- A message is refused as damaged if its version or number is padded with needless bytes, or it has a mask where a list is due, since `pack` never writes either.

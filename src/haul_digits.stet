@@ -17,6 +17,7 @@ pub spec fn starts_with_haul(tables: Tables, n: Int, haul: Haul) -> Bool {
 
   haul.area == tables.areas[n % tables.areas.size]
     and haul.gear == tables.gears[n / tables.areas.size % tables.gears.size]
+    and tables.presence.has_shorter_form(rest)
     and are_catches(tables, positions, weights, haul.catches)
 }
 
@@ -70,15 +71,21 @@ pub fn push_haul(tables: Tables, edit number: Number, haul: Haul) {
   number.push(area, tables.areas.size)
 }
 
-// If the number wasn't made by `push_haul`, the species may be out of order or repeated.
-pub fn pop_haul(tables: Tables, edit number: Number) -> Haul {
-  claim starts_with_haul(tables, (old number).value(), result)
-  claim number.value() == after_haul(tables, (old number).value())
-  claim is_checked(tables, result) == is_ascending(result.catches.map(item => item.species))
+// Returns none if the haul doesn't name its species in the shorter form. If the number wasn't made
+// by `push_haul`, the species may be out of order or repeated.
+pub fn pop_haul(tables: Tables, edit number: Number) -> Haul? {
+  claim every haul: Haul {
+    starts_with_haul(tables, (old number).value(), haul) == (result == haul)
+  }
+
+  claim if result is some(haul) {
+    number.value() == after_haul(tables, (old number).value())
+      and is_checked(tables, haul) == is_ascending(haul.catches.map(item => item.species))
+  }
 
   area = tables.areas[number.pop(tables.areas.size)]
   gear = tables.gears[number.pop(tables.gears.size)]
-  positions = tables.presence.pop(edit number)
+  positions = try tables.presence.pop(edit number)
   weights = number.pop_all(positions.map(position => tables.species[position].kg.radix()))
   catches = List.filled_by(positions.size, i => {
     entry = tables.species[positions[i]]

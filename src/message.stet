@@ -210,11 +210,7 @@ fn read_hauls(tables: Tables, body: Number, most: Size) -> List<Haul>? {
 
     if number.is_overdrawn() or hauls.size == most { return none }
     spec before = number.value()
-    haul = pop_haul(tables, edit number)
-    prove every other: Haul {
-      if starts_with_haul(tables, before, other) { other == haul }
-    }
-
+    haul = try pop_haul(tables, edit number)
     if first_repeat(haul.catches.map(item => item.species)) is not none { return none }
     proof pops_one_more(tables, body.value(), hauls, before, haul)
     hauls.insert(0, haul)

@@ -70,3 +70,12 @@ test "a list that repeats a species, or is out of order, is damaged" {
   body.push_all([0, 0, 2, 2, each(1, 2), 0, 0], [3, 2, 4, 5, 5, 5000, 5000])
   expect unpack(small_tables(), seal(small_tables(), header, body)) fails :damaged
 }
+
+test "a mask where a list would be shorter is damaged" {
+  var list = Number.new(), mask = Number.new()
+  list.push_all([1, 1, 1, 0, 1233], [3, 2, 4, 5, 10_000])
+  mask.push_all([1, 1, 3, 0b00001, 1233], [3, 2, 4, 32, 10_000])
+  expect unpack(small_tables(), seal(small_tables(), header, list)).hauls
+    == [haul_of([(cod, 1234)])]
+  expect unpack(small_tables(), seal(small_tables(), header, mask)) fails :damaged
+}

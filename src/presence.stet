@@ -70,11 +70,21 @@ pub spec fn Presence.after(self, n: Int) -> Int {
   above(n / @form_radix(), @radices(n % @form_radix()))
 }
 
+// Whether a list of this many positions is no longer than a mask.
+pub spec fn is_list_shorter(size: Int, species_count: Int) -> Bool {
+  power(species_count, size) <= power(2, species_count)
+}
+
+// Whether n's lowest digits are the shorter form for the positions that they name.
+pub spec fn Presence.has_shorter_form(self, n: Int) -> Bool {
+  (n % @form_radix() != @mask_form()) == is_list_shorter(@positions_in(n).size, @species_count)
+}
+
 pub fn Presence.push(self, edit number: Number, positions: [Int]) {
   proved require is_ascending(positions)
   proved require every position in positions { 0 <= position < @species_count }
 
-  claim @positions_in(number.value()) == positions
+  claim @positions_in(number.value()) == positions and @has_shorter_form(number.value())
   claim @after(number.value()) == (old number).value()
 
   // The number grows by no more than the shorter form needs.
@@ -93,18 +103,20 @@ pub fn Presence.push(self, edit number: Number, positions: [Int]) {
   }
 }
 
-// If the number wasn't made by `push`, the positions may be out of order or repeated.
-pub fn Presence.pop(self, edit number: Number) -> List<Int> {
-  claim result == @positions_in((old number).value())
+// Returns none for a mask that should have been a list. If the number wasn't made by `push`, the
+// positions may be out of order or repeated.
+pub fn Presence.pop(self, edit number: Number) -> List<Int>? {
+  claim (result is not none) == @has_shorter_form((old number).value())
+  claim if result is some(positions) { positions == @positions_in((old number).value()) }
   claim number.value() == @after((old number).value())
-  claim every position in result { 0 <= position < @species_count }
 
   form = number.pop(@form_radix())
-  if form == @mask_form() {
-    positions_of(number.pop_all(List.filled(@species_count, 2)))
-  } else {
-    number.pop_all(List.filled(form, @species_count))
-  }
+  if form != @mask_form() { return number.pop_all(List.filled(form, @species_count)) }
+
+  positions = positions_of(number.pop_all(List.filled(@species_count, 2)))
+  proof ascending_fit(positions, @species_count)
+  if positions.size <= @longest_list { return none }
+  positions
 }
 
 fn mask_of(positions: [Int], species_count: Size) -> List<Int> {

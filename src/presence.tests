@@ -30,3 +30,12 @@ test "in a table of 400 species, a few take a few bytes, and all of them take a 
   expect pushed(400, [0, 17, 399]).bytes().size == 5
   expect pushed(400, List.filled_by(400, i => i)).bytes().size == 51
 }
+
+test "a mask is only read if a list would be longer" {
+  for set in 0..32 {
+    var number = Number.new()
+    number.push_all([3, set], [4, 32])
+    positions = [0, 1, 2, 3, 4].filter(i => (set >> i) & 1 == 1)
+    expect Presence.new(5).pop(edit number) == if positions.size > 2 { positions } else { none }
+  }
+}
