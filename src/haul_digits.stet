@@ -3,9 +3,11 @@
 
 must only panic explicitly
 
+import ./format { digits_of_haul, position_of, digits_of_species, weight_digit }
 import ./hauls { Catch, Haul, is_checked }
-import ./number { Number, Radix, above, digits_of }
+import ./number { Number, Radix, above, digits_of, restacks, stacked, stacks_in_turn }
 import ./order { is_ascending }
+import ./presence { species_follow_format }
 import ./tables { Tables }
 
 // Whether n's lowest digits are this haul.
@@ -93,4 +95,25 @@ pub fn pop_haul(tables: Tables, edit number: Number) -> Haul? {
   })
 
   Haul { area, gear, catches }
+}
+
+// The rest of this file is only for the proofs.
+
+// Digits that are read as a haul are the format's digits for it.
+pub proof fn haul_follows_format(tables: Tables, n: Int, haul: Haul) {
+  require starts_with_haul(tables, n, haul)
+
+  claim stacked(digits_of_haul(tables, haul), after_haul(tables, n)) == n
+
+  rest = n / tables.areas.size / tables.gears.size
+  positions = tables.presence.positions_in(rest)
+  prove haul.catches.map(item => position_of(tables, item)) == positions
+  species = digits_of_species(tables.presence, positions)
+  weights = haul.catches.map(item => weight_digit(tables, item))
+  restacks(tables.presence.after(rest), weight_radices(tables, positions), weights)
+  species_follow_format(tables.presence, rest)
+  stacks_in_turn(species, weights, after_haul(tables, n))
+  prove digits_of_haul(tables, haul)[2..] == species + weights
+  prove tables.areas.find(haul.area) == n % tables.areas.size
+  prove tables.gears.find(haul.gear) == n / tables.areas.size % tables.gears.size
 }

@@ -7,9 +7,10 @@
 must only panic explicitly
 
 import leb128
-import ./haul_digits { after_haul, pop_haul, starts_with_haul }
+import ./format { digits_of_hauls, digits_of_haul, digits_of_header, message_for }
+import ./haul_digits { after_haul, haul_follows_format, pop_haul, starts_with_haul }
 import ./hauls { Haul, is_checked }
-import ./number { Number }
+import ./number { Number, has_one_spelling, stacked, stacks_in_turn }
 import ./order { first_repeat }
 import ./tables { Tables }
 
@@ -103,7 +104,7 @@ pub spec fn first_haul_in(tables: Tables, message: [u8]) -> Int {
   counts / (tables.max_hauls + 1) % max(counts % (tables.max_hauls + 1), 1)
 }
 
-// Whether the bytes are a message with this header and these hauls. This defines the format.
+// Whether the bytes are read as this header and these hauls.
 pub spec fn says(tables: Tables, message: [u8], header: Header, hauls: [Haul]) -> Bool {
   n = number_in(message)
   is_marked(message, tables.version)
@@ -148,6 +149,9 @@ export fn unpack(tables: Tables, message: [u8]) -> Record fails Unreadable {
     if says(tables, message, record.header, record.hauls) { succeeds and result == record }
   }
 
+  // No other bytes are read as the same record.
+  claim if succeeds { message == message_for(tables, result.header, result.hauls) }
+
   // A message for other tables is refused, whatever follows its mark.
   claim every version: u64 {
     if is_marked(message, version) and version != tables.version {
@@ -169,6 +173,7 @@ export fn unpack(tables: Tables, message: [u8]) -> Record fails Unreadable {
   header = pop_header(tables, edit number)
   hauls = read_hauls(tables, number, header.haul_count - header.first_haul) else fail :damaged
   if hauls.is_empty() and header.haul_count > 0 { fail :damaged }
+  proof follows_format(tables, message, header, hauls)
   Record { header, hauls }
 }
 
@@ -226,6 +231,39 @@ fn read_hauls(tables: Tables, body: Number, most: Size) -> List<Haul>? {
 }
 
 // The rest of this file is only for the proofs.
+
+// Bytes that are read as a record are the format's bytes for it.
+pub proof fn follows_format(tables: Tables, message: [u8], header: Header, hauls: [Haul]) {
+  require says(tables, message, header, hauls)
+
+  claim message == message_for(tables, header, hauls)
+
+  n = number_in(message)
+  header_follows_format(tables, n, header)
+  body_follows_format(tables, after_header(tables, n), hauls)
+  stacks_in_turn(digits_of_header(tables, header), digits_of_hauls(tables, hauls), 1)
+  leb128.reads_back(message, tables.version)
+  has_one_spelling(message[leb128.end(message, 0)..])
+}
+
+proof fn header_follows_format(tables: Tables, n: Int, header: Header) {
+  require n >= 0, starts_with_header(tables, n, header)
+
+  claim stacked(digits_of_header(tables, header), after_header(tables, n)) == n
+}
+
+proof fn body_follows_format(tables: Tables, n: Int, hauls: [Haul]) {
+  require holds_hauls(tables, n, hauls)
+
+  claim stacked(digits_of_hauls(tables, hauls), 1) == n
+
+  if hauls.last() is some(last) {
+    earlier = hauls[..hauls.size - 1]
+    haul_follows_format(tables, n, last)
+    body_follows_format(tables, after_haul(tables, n), earlier)
+    stacks_in_turn(digits_of_haul(tables, last), digits_of_hauls(tables, earlier), 1)
+  }
+}
 
 proof fn pops_one_more(tables: Tables, n: Int, hauls: [Haul], rest: Int, next: Haul) {
   require leads_to(tables, n, hauls, rest)

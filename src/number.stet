@@ -40,6 +40,22 @@ pub spec fn span(radices: [Radix]) -> Int {
   if radices.size == 0 { 1 } else { radices[0] * span(radices[1..]) }
 }
 
+pub spec data Digit { value: Int, radix: Int }
+
+// The number that has these digits, lowest first, and `top` above them.
+pub spec fn stacked(digits: [Digit], top: Int) -> Int {
+  if digits.size == 0 {
+    top
+  } else {
+    digits[0].value + digits[0].radix * stacked(digits[1..], top)
+  }
+}
+
+// A number in as few bytes as it takes, highest first.
+pub spec fn bytes_of(n: Int) -> [u8] {
+  if n <= 0 { [] } else { bytes_of(n / 256) + [u8(n % 256)] }
+}
+
 // Returns a stack with no digits. That's 1 and not 0, so that pushing a zero leaves a trace, and a
 // reader can tell where the digits end.
 pub fn Number.new() -> Number {
@@ -125,4 +141,32 @@ pub fn Number.pop_all(edit self, radices: [Radix]) -> List<Int> {
   }
 
   digits
+}
+
+// The rest of this file is only for the proofs.
+
+pub proof fn stacks_in_turn(low: [Digit], high: [Digit], top: Int) {
+  claim stacked(low + high, top) == stacked(low, stacked(high, top))
+
+  if low.size > 0 { stacks_in_turn(low[1..], high, top) }
+}
+
+// Putting a number's lowest digits back gives the number.
+pub proof fn restacks(n: Int, radices: [Radix], digits: [Digit]) {
+  require n >= 0, digits.size == radices.size
+  require every i in 0..digits.size {
+    digits[i].value == digits_of(n, radices)[i] and digits[i].radix == radices[i]
+  }
+
+  claim stacked(digits, above(n, radices)) == n
+
+  if digits.size > 0 { restacks(n / radices[0], radices[1..], digits[1..]) }
+}
+
+pub proof fn has_one_spelling(bytes: [u8]) {
+  require bytes.first() != 0
+
+  claim bytes_of(big_endian(bytes)) == bytes
+
+  if bytes.size > 0 { has_one_spelling(bytes[..bytes.size - 1]) }
 }

@@ -7,11 +7,12 @@
 must only panic explicitly
 
 import big { Integer, power }
-import ./number { Number, Radix, above, digits_of, span }
+import ./format { digits_of_list, digits_of_mask, digits_of_species }
+import ./number { Number, Radix, above, digits_of, restacks, span, stacked }
 import ./order { is_ascending }
 
 // How hauls name their species, for a table of one size.
-pub type Presence { pub readonly species_count: Size, longest_list: Size }
+pub type Presence { pub readonly species_count: Size, pub readonly longest_list: Size }
   claim 1 <= @species_count and @longest_list <= @species_count
   // A list is used exactly when it's no longer than the mask.
   claim every size in 0..=@species_count {
@@ -177,4 +178,21 @@ proof fn ascending_fit(positions: [Int], count: Int) {
   claim positions.size <= count
 
   if positions.last() is some(last) { ascending_fit(positions[..positions.size - 1], last) }
+}
+
+// Digits that name some positions in the shorter form are the format's digits for them.
+pub proof fn species_follow_format(presence: Presence, n: Int) {
+  require n >= 0, presence.has_shorter_form(n)
+
+  claim stacked(digits_of_species(presence, presence.positions_in(n)), presence.after(n)) == n
+
+  form = n % presence.form_radix()
+  positions = presence.positions_in(n)
+  digits = if form == presence.mask_form() {
+    digits_of_mask(positions, presence.species_count)
+  } else {
+    digits_of_list(positions, presence.species_count)
+  }
+
+  restacks(n / presence.form_radix(), presence.radices(form), digits)
 }
