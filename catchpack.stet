@@ -5,9 +5,10 @@
 
 must only panic explicitly
 
+import ./src/format { message_for }
 import ./src/haul_digits { push_haul }
 import ./src/hauls { Haul, HaulProblem, checked, is_allowed, is_checked, is_same_haul }
-import ./src/message { Header, first_haul_in, holds_hauls, says, seal }
+import ./src/message { Header, first_haul_in, follows_format, holds_hauls, says, seal }
 import ./src/number { Number }
 import ./src/tables { Tables }
 
@@ -49,18 +50,24 @@ export fn Refusal.describe(self) -> Text { "{self}" }
 // hauls takes one message. If anything in it is refused, so is the whole report. The caller owns
 // the messages.
 export fn pack(tables: Tables, report: Report, max_size: Int) -> List<List<u8>> fails Refusal {
-  // What the tables don't allow is refused, and the only other reason is a lack of room.
+  // What the tables don't allow is refused, and the only other reason is a real lack of room.
   claim if not is_allowed_report(tables, report) { fails }
   claim if is_allowed_report(tables, report) and fails problem {
-    problem is :haul_too_long(_) | :header_too_long(_)
+    lacks_room(tables, checked_report(tables, report), max_size, problem)
   }
 
   claim if succeeds {
-    result.size >= 1 and every message in result { message.size <= max_size }
+    1 <= result.size <= max(report.hauls.size, 1)
+      and every message in result { message.size <= max_size }
   }
 
   claim if succeeds {
     carries(tables, result, checked_report(tables, report), report.hauls.size)
+  }
+
+  // A message only ends where the next haul wouldn't fit.
+  claim if succeeds {
+    are_full(tables, result, checked_report(tables, report), report.hauls.size, max_size)
   }
 
   claim never panics
@@ -70,7 +77,9 @@ export fn pack(tables: Tables, report: Report, max_size: Int) -> List<List<u8>> 
   var messages = List<List<u8>>(), first: Size = 0
   loop {
     decreases sorted.hauls.size - first
+    invariant messages.size <= first
     invariant carries(tables, messages, sorted, first)
+    invariant are_full(tables, messages, sorted, first, max_size)
 
     (message, end) = fill_message(tables, sorted, first, max_size)
     messages.push(message)
@@ -105,11 +114,12 @@ fn fill_message(tables: Tables, report: Report, first: Size, max_size: Int) -> (
     fails Refusal {
   proved require is_checked_report(tables, report) and first < max(report.hauls.size, 1)
 
-  claim if fails problem { problem is :haul_too_long(_) | :header_too_long(_) }
+  claim if fails problem { lacks_room(tables, report, max_size, problem) }
   claim if succeeds {
     result.0.size <= max_size
       and first_haul_in(tables, result.0) == first
       and is_excerpt(tables, result.0, report, first, result.1)
+      and is_full(tables, report, first, result.1, max_size)
   }
 
   header = report.header(first)
@@ -117,12 +127,14 @@ fn fill_message(tables: Tables, report: Report, first: Size, max_size: Int) -> (
   while end < report.hauls.size {
     decreases report.hauls.size - end
     invariant holds_hauls(tables, body.value(), report.hauls[first..end])
+    invariant if end > first { message.size <= max_size }
     invariant if end > first or report.hauls.size == 0 {
       is_excerpt(tables, message, report, first, end)
     }
 
     push_haul(tables, edit body, report.hauls[end])
     longer = seal(tables, header, body)
+    proof follows_format(tables, longer, header, report.hauls[first..end + 1])
     if longer.size > max_size {
       if end == first {
         fail :haul_too_long(LongHaul { position: first, size: longer.size })
@@ -135,6 +147,7 @@ fn fill_message(tables: Tables, report: Report, first: Size, max_size: Int) -> (
     end += 1
   }
 
+  proof follows_format(tables, message, header, report.hauls[first..end])
   if message.size > max_size { fail :header_too_long(message.size) }
   (message, end)
 }
@@ -184,5 +197,42 @@ pub spec fn carries(tables: Tables, messages: [List<u8>], report: Report, end: I
       boundary(tables, messages, i, end),
       boundary(tables, messages, i + 1, end),
     )
+  }
+}
+
+// How many bytes a message with the report's hauls from `first` up to `end` takes.
+pub spec fn size_of(tables: Tables, report: Report, first: Int, end: Int) -> Int {
+  if not (0 <= first <= end <= report.hauls.size) { return 0 }
+  message_for(tables, report.header(first), report.hauls[first..end]).size
+}
+
+// Whether a refusal gives the true size of a message that's too long, and can't be split.
+pub spec fn lacks_room(tables: Tables, report: Report, max_size: Int, problem: Refusal) -> Bool {
+  match problem {
+    :haul_too_long(LongHaul { position, size }) => position < report.hauls.size
+      and size == size_of(tables, report, position, position + 1)
+      and size > max_size
+    :header_too_long(size) =>
+      report.hauls.size == 0 and size == size_of(tables, report, 0, 0) and size > max_size
+    else => false
+  }
+}
+
+// Whether a message that stops before haul `end` has no room for it, or that's the report's end.
+spec fn is_full(tables: Tables, report: Report, first: Int, end: Int, max_size: Int) -> Bool {
+  end == report.hauls.size or size_of(tables, report, first, end + 1) > max_size
+}
+
+// Whether each of the messages that carry the hauls up to `end` is full.
+pub spec fn are_full(
+  tables: Tables,
+  messages: [List<u8>],
+  report: Report,
+  end: Int,
+  max_size: Int,
+) -> Bool {
+  every i in 0..messages.size {
+    first = boundary(tables, messages, i, end)
+    is_full(tables, report, first, boundary(tables, messages, i + 1, end), max_size)
   }
 }
