@@ -164,7 +164,7 @@ pub spec fn is_allowed_report(tables: Tables, report: Report) -> Bool {
     and every haul in report.hauls { is_allowed(tables, haul) }
 }
 
-spec fn is_checked_report(tables: Tables, report: Report) -> Bool {
+pub spec fn is_checked_report(tables: Tables, report: Report) -> Bool {
   is_allowed_report(tables, report) and every haul in report.hauls { is_checked(tables, haul) }
 }
 

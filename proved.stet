@@ -1,6 +1,10 @@
 // The laws that tie the library's calls together. Nothing here is part of the library.
 
-import ./catchpack { Report, boundary, checked_report, is_same_report, pack }
+part proofs/splits
+
+import ./catchpack {
+  Report, boundary, checked_report, is_allowed_report, is_same_report, pack, size_of,
+}
 import ./src/hauls { Haul }
 import ./src/message { Header, unpack }
 import ./src/tables { Definition, Tables }
@@ -27,6 +31,35 @@ pub fn report_comes_back(tables: Tables, report: Report, max_size: Int) -> Proof
   }
 
   proof_only(is_same_report(Report { vessel: report.vessel, day: report.day, hauls }, report))
+}
+
+// Whether cutting a report at these positions, from its start to its end, gives messages that fit.
+spec fn is_split(tables: Tables, report: Report, cuts: [Int], max_size: Int) -> Bool {
+  cuts.size >= 2
+    and cuts[0] == 0
+    and cuts[cuts.size - 1] == report.hauls.size
+    and every i in 1..cuts.size {
+      0 <= cuts[i - 1] <= cuts[i] <= report.hauls.size
+        and size_of(tables, report, cuts[i - 1], cuts[i]) <= max_size
+    }
+}
+
+// A boat is never refused, or made to pay for another message, where some other way of splitting
+// its report between hauls would have avoided that.
+pub fn no_split_is_better(tables: Tables, report: Report, max_size: Int, cuts: [Int]) -> Bool {
+  proved require is_allowed_report(tables, report)
+  proved require is_split(tables, checked_report(tables, report), cuts, max_size)
+
+  claim result
+
+  spec sent = checked_report(tables, report)
+  prove every i in 0..sent.hauls.size { size_of(tables, sent, i, i + 1) <= max_size } by {
+    fits_alone(tables, sent, cuts, max_size, i)
+  }
+
+  messages = pack(tables, report, max_size) catch _ { return false }
+  proof stays_ahead(tables, sent, messages, cuts, max_size, min(messages.size, cuts.size - 1))
+  messages.size <= cuts.size - 1
 }
 
 // A message that was packed with one version of the tables is refused by any other.

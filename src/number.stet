@@ -42,6 +42,10 @@ pub spec fn span(radices: [Radix]) -> Int {
 
 pub spec data Digit { value: Int, radix: Int }
 
+pub spec fn are_in_range(digits: [Digit]) -> Bool {
+  every digit in digits { 0 <= digit.value < digit.radix }
+}
+
 // The number that has these digits, lowest first, and `top` above them.
 pub spec fn stacked(digits: [Digit], top: Int) -> Int {
   if digits.size == 0 {
@@ -169,4 +173,31 @@ pub proof fn has_one_spelling(bytes: [u8]) {
   claim bytes_of(big_endian(bytes)) == bytes
 
   if bytes.size > 0 { has_one_spelling(bytes[..bytes.size - 1]) }
+}
+
+// Of two numbers with the same radices, the one with more on top is the larger.
+pub proof fn top_decides(a: [Digit], low: Int, b: [Digit], high: Int) {
+  require are_in_range(a), are_in_range(b), low < high
+  require a.size == b.size, every i in 0..a.size { a[i].radix == b[i].radix }
+
+  claim stacked(a, low) < stacked(b, high)
+
+  if a.size > 0 { top_decides(a[1..], low, b[1..], high) }
+}
+
+pub proof fn stacking_grows(digits: [Digit], top: Int) {
+  require are_in_range(digits), top >= 1
+
+  claim stacked(digits, top) >= top
+  claim if digits.any(digit => digit.radix > 1) { stacked(digits, top) > top }
+
+  if digits.size > 0 { stacking_grows(digits[1..], top) }
+}
+
+pub proof fn smaller_is_no_longer(low: Int, high: Int) {
+  require low <= high
+
+  claim bytes_of(low).size <= bytes_of(high).size
+
+  if low > 0 { smaller_is_no_longer(low / 256, high / 256) }
 }

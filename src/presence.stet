@@ -171,7 +171,7 @@ proof fn power_grows(base: Int, low: Int, high: Int) {
 }
 
 // A haul can't have more species than the table does.
-proof fn ascending_fit(positions: [Int], count: Int) {
+pub proof fn ascending_fit(positions: [Int], count: Int) {
   require count >= 0, is_ascending(positions)
   require every position in positions { 0 <= position < count }
 

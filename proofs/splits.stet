@@ -1,0 +1,118 @@
+// Why filling each message in turn is the best way to split a report: leaving hauls out of a
+// message never makes it longer, even though its header changes.
+
+part of proved
+
+import /catchpack { are_full, carries, is_checked_report }
+import /src/format {
+  digits_of_haul, digits_of_hauls, digits_of_header, digits_of_species, position_of, weight_digit,
+}
+import /src/hauls { is_checked }
+import /src/number {
+  are_in_range, smaller_is_no_longer, stacked, stacking_grows, stacks_in_turn, top_decides,
+}
+import /src/presence { ascending_fit }
+
+// If a report can be split at all, each of its hauls fits in a message of its own.
+proof fn fits_alone(tables: Tables, report: Report, cuts: [Int], max_size: Int, position: Int) {
+  require is_checked_report(tables, report), is_split(tables, report, cuts, max_size)
+  require 0 <= position < report.hauls.size
+
+  claim size_of(tables, report, position, position + 1) <= max_size
+
+  i = cuts.find_where(cut => cut > position) else return
+  part_is_no_longer(tables, report, cuts[i - 1], position, position + 1, cuts[i])
+}
+
+// The first `count` full messages hold at least as many hauls as the first `count` of any split.
+proof fn stays_ahead(
+  tables: Tables,
+  report: Report,
+  messages: [List<u8>],
+  cuts: [Int],
+  max_size: Int,
+  count: Int,
+) {
+  require is_checked_report(tables, report), is_split(tables, report, cuts, max_size)
+  require carries(tables, messages, report, report.hauls.size)
+  require are_full(tables, messages, report, report.hauls.size, max_size)
+  require 0 <= count < cuts.size, count <= messages.size
+
+  claim boundary(tables, messages, count, report.hauls.size) >= cuts[count]
+
+  if count == 0 { return }
+  stays_ahead(tables, report, messages, cuts, max_size, count - 1)
+  first = boundary(tables, messages, count - 1, report.hauls.size)
+  end = boundary(tables, messages, count, report.hauls.size)
+  if end < cuts[count] {
+    part_is_no_longer(tables, report, cuts[count - 1], first, end + 1, cuts[count])
+  }
+}
+
+// The hauls from `first` up to `end` take no more room than those from `start` up to `stop`.
+proof fn part_is_no_longer(
+  tables: Tables,
+  report: Report,
+  start: Int,
+  first: Int,
+  end: Int,
+  stop: Int,
+) {
+  require is_checked_report(tables, report)
+  require 0 <= start <= first < end <= stop <= report.hauls.size
+
+  claim size_of(tables, report, first, end) <= size_of(tables, report, start, stop)
+
+  if start == first and end == stop { return }
+  part_header = digits_of_header(tables, report.header(first))
+  whole_header = digits_of_header(tables, report.header(start))
+  part = digits_of_hauls(tables, report.hauls[first..end])
+  whole = digits_of_hauls(tables, report.hauls[start..stop])
+
+  part_is_smaller(tables, report.hauls[start..stop], first - start, end - start)
+  prove report.hauls[start..stop][first - start..end - start] == report.hauls[first..end]
+  top_decides(part_header, stacked(part, 1), whole_header, stacked(whole, 1))
+  stacks_in_turn(part_header, part, 1)
+  stacks_in_turn(whole_header, whole, 1)
+  smaller_is_no_longer(stacked(part_header + part, 1), stacked(whole_header + whole, 1))
+}
+
+// The number that holds these hauls, and no header.
+spec fn body_of(tables: Tables, hauls: [Haul]) -> Int { stacked(digits_of_hauls(tables, hauls), 1) }
+
+proof fn part_is_smaller(tables: Tables, hauls: [Haul], first: Int, end: Int) {
+  require 0 <= first <= end <= hauls.size
+  require every haul in hauls { is_checked(tables, haul) }
+
+  claim body_of(tables, hauls) >= 1
+  claim if end - first < hauls.size { body_of(tables, hauls[first..end]) < body_of(tables, hauls) }
+
+  last = hauls.last() else return
+  earlier = hauls[..hauls.size - 1]
+  digits = digits_of_haul(tables, last)
+  haul_takes_room(tables, last)
+  stacks_in_turn(digits, digits_of_hauls(tables, earlier), 1)
+  part_is_smaller(tables, earlier, min(first, earlier.size), min(end, earlier.size))
+  stacking_grows(digits, body_of(tables, earlier))
+
+  // Both end with the last haul, so what's above it decides.
+  if 0 < first < end and end == hauls.size {
+    stacks_in_turn(digits, digits_of_hauls(tables, earlier[first..]), 1)
+    top_decides(digits, body_of(tables, earlier[first..]), digits, body_of(tables, earlier))
+  }
+}
+
+// Even in the smallest tables, the digit for a haul's form has more than one value.
+proof fn haul_takes_room(tables: Tables, haul: Haul) {
+  require is_checked(tables, haul)
+
+  claim are_in_range(digits_of_haul(tables, haul))
+  claim digits_of_haul(tables, haul)[2].radix > 1
+
+  positions = haul.catches.map(item => position_of(tables, item))
+  prove every position in positions { 0 <= position < tables.species.size }
+  ascending_fit(positions, tables.species.size)
+  prove are_in_range(digits_of_species(tables.presence, positions))
+  prove every item in haul.catches { are_in_range([weight_digit(tables, item)]) }
+  prove are_in_range(haul.catches.map(item => weight_digit(tables, item)))
+}
