@@ -7,7 +7,7 @@ must only panic explicitly
 
 import ./src/format { message_for }
 import ./src/haul_digits { push_haul }
-import ./src/hauls { Haul, HaulProblem, checked, is_allowed, is_checked, is_same_haul }
+import ./src/hauls { Haul, HaulProblem, checked, has_problem, is_allowed, is_checked, is_same_haul }
 import ./src/message { Header, first_haul_in, follows_format, holds_hauls, says, seal }
 import ./src/number { Number }
 import ./src/tables { Tables }
@@ -51,7 +51,10 @@ export fn Refusal.describe(self) -> Text { "{self}" }
 // the messages.
 export fn pack(tables: Tables, report: Report, max_size: Int) -> List<List<u8>> fails Refusal {
   // What the tables don't allow is refused, and the only other reason is a real lack of room.
-  claim if not is_allowed_report(tables, report) { fails }
+  claim if not is_allowed_report(tables, report) {
+    fails problem and breaks_rule(tables, report, problem)
+  }
+
   claim if is_allowed_report(tables, report) and fails problem {
     lacks_room(tables, checked_report(tables, report), max_size, problem)
   }
@@ -91,6 +94,7 @@ export fn pack(tables: Tables, report: Report, max_size: Int) -> List<List<u8>> 
 // Returns the report with each haul's catches sorted by species, if the tables allow it.
 pub fn checked_report(tables: Tables, report: Report) -> Report fails Refusal {
   claim succeeds == is_allowed_report(tables, report)
+  claim if fails problem { breaks_rule(tables, report, problem) }
   claim if succeeds {
     is_checked_report(tables, result) and is_same_report(result, report)
   }
@@ -162,6 +166,18 @@ pub spec fn is_allowed_report(tables: Tables, report: Report) -> Bool {
     and tables.days.min <= report.day <= tables.days.max
     and report.hauls.size <= tables.max_hauls
     and every haul in report.hauls { is_allowed(tables, haul) }
+}
+
+// Whether a refusal names something in the report that the tables really don't allow.
+pub spec fn breaks_rule(tables: Tables, report: Report, refusal: Refusal) -> Bool {
+  match refusal {
+    :vessel_out_of_range => not (tables.vessels.min <= report.vessel <= tables.vessels.max)
+    :day_out_of_range => not (tables.days.min <= report.day <= tables.days.max)
+    :too_many_hauls => report.hauls.size > tables.max_hauls
+    :bad_haul(BadHaul { position, problem }) =>
+      position < report.hauls.size and has_problem(tables, report.hauls[position], problem)
+    :haul_too_long(_) | :header_too_long(_) => false
+  }
 }
 
 pub spec fn is_checked_report(tables: Tables, report: Report) -> Bool {

@@ -46,6 +46,25 @@ pub spec fn is_allowed(tables: Tables, haul: Haul) -> Bool {
     }
 }
 
+// Whether what a refusal says about the haul is true.
+pub spec fn has_problem(tables: Tables, haul: Haul, problem: HaulProblem) -> Bool {
+  match problem {
+    :unknown_area(code) => code == haul.area and not tables.areas.has(code)
+    :unknown_gear(code) => code == haul.gear and not tables.gears.has(code)
+    :repeated_species(code) => haul.catches.map(item => item.species).count_of(code) >= 2
+    else => any item in haul.catches { is_bad_catch(tables, item, problem) }
+  }
+}
+
+spec fn is_bad_catch(tables: Tables, item: Catch, problem: HaulProblem) -> Bool {
+  is_known = any entry in tables.species { entry.code == item.species }
+  match problem {
+    :unknown_species(code) => code == item.species and not is_known
+    :weight_out_of_range(named) => named == item and is_known and not is_allowed_catch(tables, item)
+    else => false
+  }
+}
+
 // Whether a haul is allowed, and has its catches in the order that a message keeps them in.
 pub spec fn is_checked(tables: Tables, haul: Haul) -> Bool {
   is_allowed(tables, haul) and is_ascending(haul.catches.map(item => item.species))
@@ -60,6 +79,7 @@ pub spec fn is_same_haul(a: Haul, b: Haul) -> Bool {
 pub fn checked(tables: Tables, haul: Haul) -> Haul fails HaulProblem {
   claim succeeds == is_allowed(tables, haul)
   claim if succeeds { is_checked(tables, result) and is_same_haul(result, haul) }
+  claim if fails problem { has_problem(tables, haul, problem) }
 
   if not tables.areas.has(haul.area) { fail :unknown_area(haul.area) }
   if not tables.gears.has(haul.gear) { fail :unknown_gear(haul.gear) }
@@ -72,6 +92,7 @@ pub fn checked(tables: Tables, haul: Haul) -> Haul fails HaulProblem {
 
 fn check_catch(tables: Tables, item: Catch) fails HaulProblem {
   claim succeeds == is_allowed_catch(tables, item)
+  claim if fails problem { is_bad_catch(tables, item, problem) }
 
   position = tables.find_species(item.species) else fail :unknown_species(item.species)
   if not tables.species[position].kg.has(item.kg) { fail :weight_out_of_range(item) }
