@@ -1,7 +1,7 @@
 # Notes
 
 ## Open questions
-- **Do the links check for damage?** The spec leaves the links to the C programs and charges for each byte, so a message has no checksum. Most damaged messages are refused anyway, but some read as a different catch. A link that can deliver damaged bytes has to add a checksum of its own.
+- **Do the links check for damage?** The spec leaves the links to the C programs and charges for each byte, so a message has no checksum. `unpack` is no substitute for one: in short messages, 13 to 73 in 100 flipped bits are read as another catch, vessel or day, and in the last two bytes nearly all are (see README.md). A link that can deliver damaged bytes has to add a checksum of its own.
 - **Who makes sure that changed tables get a new version?** The office does. Two sets of tables with one version can't be told apart, and would misread each other's messages.
 - **Can a boat correct a report?** The spec doesn't say, so a message has no revision number. Messages from two different reports for one vessel and day can't be told apart.
 

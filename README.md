@@ -67,7 +67,19 @@ It's the tables' version in LEB128, which is one byte up to 127, and then a numb
 
 S is the number of species in the table, and L is the longest list, up to S, for which S^L ≤ 2^S. Species and weights go in order of code.
 
-**There's no checksum.** In the tests, about 2 in 100 messages that were cut short or had a bit flipped were read as something else. The link has to deliver a message intact or not at all.
+`unpack` reads a record only in this one spelling. It refuses a padded version or number, and a mask where a list is due, as damaged.
+
+## Damaged messages
+**There's no checksum, so the link has to deliver a message intact or not at all.** A message has almost no spare values, so a damaged one is often a good message that says something else. The shorter it is, the likelier that is. The last bytes decide the vessel and the day, and a flipped bit there nearly always gets through: end the second message above with `9d` for `9c`, and its haul is booked to vessel 1278.
+
+This is how many in 1,000 damaged messages were read as something else. For each row, hosts/c/tests.c packs 1,000 random days of trawling with the sample tables, and tries every cut and every flip of one bit after the version. Other tables and catches will give other figures.
+
+| A day's hauls | `max_size` | Cut short | A bit flipped | A bit flipped in the last two bytes |
+|-|-:|-:|-:|-:|
+| 4 to 8 | 340 | 3 | 54 | 1,000 |
+| 4 to 8 | 30 | 6 | 132 | 1,000 |
+| 1 | 30 | 5 | 233 | 1,000 |
+| none | 30 | 0 | 732 | 1,000 |
 
 ## What's proved
 For any tables and any report:

@@ -70,3 +70,6 @@ for padded in 8100 010000; do
   check 1 'office: line 1: the message is damaged' "sed '1d; s/^01/$padded/' sent | ./office"
 done
 check 1 "office: line 1: this isn't hex" 'echo 01xy | ./office'
+
+# README.md warns of this: with no checksum, one flipped bit books a haul to another vessel.
+check 0 "$(echo "$last" | sed s/1277/1278/)" 'sed "1d; s/9c$/9d/" sent | ./office'

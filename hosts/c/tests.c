@@ -20,6 +20,10 @@ static size_t below(uint64_t *seed, size_t limit) {
   return (size_t)(*seed >> 32) % limit;
 }
 
+static int64_t random_in(uint64_t *seed, catchpack_Range range) {
+  return range.min + (int64_t)below(seed, (size_t)range.max - range.min + 1);
+}
+
 // Returns a report in which each haul has about `percent` in 100 of the species, in their order.
 static catchpack_Report random_report(uint64_t *seed, const catchpack_Definition *definition,
                                       size_t haul_count, size_t percent) {
@@ -34,7 +38,7 @@ static catchpack_Report random_report(uint64_t *seed, const catchpack_Definition
     for (size_t k = 0; k < definition->species.size; k++) {
       if (below(seed, 100) >= percent) continue;
       catchpack_Species entry = definition->species.data[k];
-      int64_t kg = entry.kg.min + (int64_t)below(seed, (size_t)entry.kg.max - entry.kg.min + 1);
+      int64_t kg = random_in(seed, entry.kg);
       catches->data[catches->size++] = (catchpack_Catch){.species = entry.code, .kg = kg};
     }
   }
@@ -176,7 +180,7 @@ static bool is_read(const catchpack_Tables *tables, const uint8_t *bytes, size_t
   return true;
 }
 
-// There's no checksum, so some damage gets through. This keeps README.md's figure for it honest.
+// There's no checksum, so some damage gets through. This counts cuts and flips together, in long messages.
 static void test_damage(const catchpack_Tables *tables) {
   uint64_t seed = 3;
   size_t tried = 0, missed = 0;
@@ -205,6 +209,75 @@ static void test_damage(const catchpack_Tables *tables) {
   EXPECT(!is_read(tables, huge, sizeof huge));
 }
 
+typedef struct {
+  size_t tried, read;
+} Tally;
+
+typedef struct {
+  Tally cuts, flips, last_flips;
+} Damage;
+
+static void count(Tally *tally, bool was_read) {
+  tally->tried++;
+  tally->read += was_read;
+}
+
+static size_t read_in_1000(Tally tally) { return (2000 * tally.read + tally.tried) / (2 * tally.tried); }
+
+// Tries every way to cut a message short, or to flip one bit, that leaves its version's byte alone.
+static void try_damage(const catchpack_Tables *tables, catchpack_U8List message, Damage *damage) {
+  for (size_t at = 1; at < message.size; at++) {
+    count(&damage->cuts, is_read(tables, message.data, at));
+    for (int bit = 0; bit < 8; bit++) {
+      message.data[at] ^= 1 << bit;
+      bool was_read = is_read(tables, message.data, message.size);
+      message.data[at] ^= 1 << bit;
+      count(&damage->flips, was_read);
+      if (at >= message.size - 2) count(&damage->last_flips, was_read);
+    }
+  }
+}
+
+// Damages a trawler's days. Each haul has about a third of the first nine species.
+static Damage damage_days(const catchpack_Tables *tables, size_t least_hauls, size_t most_hauls, int64_t max_size) {
+  int64_t trawl[] = {6};
+  catchpack_Definition trawler = sample_definition;
+  trawler.gears = (catchpack_IntList)LIST(trawl);
+  trawler.species.size = 9;
+
+  uint64_t seed = 4;
+  Damage damage = {0};
+  for (int day = 0; day < 1000; day++) {
+    size_t haul_count = least_hauls + below(&seed, most_hauls - least_hauls + 1);
+    catchpack_Report report = random_report(&seed, &trawler, haul_count, 33);
+    report.vessel = random_in(&seed, trawler.vessels);
+    report.day = random_in(&seed, trawler.days);
+    catchpack_U8ListListOrRefusal packed = catchpack_pack(tables, &report, max_size);
+    EXPECT(packed.kind == catchpack_U8ListListOrRefusal_ok);
+    for (size_t m = 0; m < packed.ok.size; m++) try_damage(tables, packed.ok.data[m], &damage);
+    catchpack_drop_U8ListList(&packed.ok);
+    free_report(&report);
+  }
+  return damage;
+}
+
+// The shorter a message, the more of its damage gets through. These are the rows of README.md's table.
+static void test_damage_figures(const catchpack_Tables *tables) {
+  struct {
+    size_t least_hauls, most_hauls;
+    int64_t max_size;
+    size_t cuts, flips, last_flips;
+  } rows[] = {{4, 8, 340, 3, 54, 1000}, {4, 8, 30, 6, 132, 1000}, {1, 1, 30, 5, 233, 1000}, {0, 0, 30, 0, 732, 1000}};
+
+  for (size_t i = 0; i < COUNT(rows); i++) {
+    Damage damage = damage_days(tables, rows[i].least_hauls, rows[i].most_hauls, rows[i].max_size);
+    size_t cuts = read_in_1000(damage.cuts), flips = read_in_1000(damage.flips);
+    size_t last_flips = read_in_1000(damage.last_flips);
+    printf("row %zu, read in 1000: %zu cuts, %zu flips, %zu in the last two bytes\n", i + 1, cuts, flips, last_flips);
+    EXPECT(cuts == rows[i].cuts && flips == rows[i].flips && last_flips == rows[i].last_flips);
+  }
+}
+
 int main(void) {
   catchpack_Tables tables = load_tables();
   test_threads_share_tables(&tables);
@@ -214,5 +287,6 @@ int main(void) {
   test_bad_tables();
   test_other_versions(&tables);
   test_damage(&tables);
+  test_damage_figures(&tables);
   catchpack_drop_Tables(&tables);
 }
