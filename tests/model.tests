@@ -1,11 +1,10 @@
-// Compares `pack` with a slow, plain packer, on random tables and reports. The proofs show that
-// reading undoes writing. This shows that what's written is the format in README.md, and that a
-// message is only ended, or a report refused, when the next haul really doesn't fit.
+// Compares `pack` and `unpack` with a slow, plain packer, on random tables and reports. The proofs
+// tie both to src/format.stet. This shares nothing with that file, so it catches a change to both.
 
 import random { Rng }
 import /catchpack { Report, pack }
 import /src/hauls { Catch, Haul }
-import /src/message { unpack }
+import /src/message { Header, unpack }
 import /src/tables { Definition, Range, Species, Tables }
 
 data Digit { value: Int, radix: Int }
@@ -70,15 +69,15 @@ fn haul_digits(definition: Definition, haul: Haul) -> List<Digit> {
   digits
 }
 
-fn plain_message(definition: Definition, report: Report, first: Int, end: Int) -> List<u8> {
+fn plain_spelling(definition: Definition, header: Header, hauls: [Haul]) -> List<u8> {
   var digits: List<Digit> = [
-    ranged(report.vessel, definition.vessels),
-    ranged(report.day, definition.days),
-    Digit { value: report.hauls.size, radix: Int(definition.max_hauls) + 1 },
-    Digit { value: first, radix: max(report.hauls.size, 1) },
+    ranged(header.vessel, definition.vessels),
+    ranged(header.day, definition.days),
+    Digit { value: header.haul_count, radix: Int(definition.max_hauls) + 1 },
+    Digit { value: header.first_haul, radix: max(header.haul_count, 1) },
   ]
 
-  for haul in reverse report.hauls[first..end] { digits.append(haul_digits(definition, haul)) }
+  for haul in reverse hauls { digits.append(haul_digits(definition, haul)) }
 
   var mark = List<u8>(), version = definition.version
   while version >= 128 {
@@ -87,6 +86,12 @@ fn plain_message(definition: Definition, report: Report, first: Int, end: Int) -
   }
 
   mark + [u8(version)] + plain_bytes(digits)
+}
+
+fn plain_message(definition: Definition, report: Report, first: Int, end: Int) -> List<u8> {
+  Report { vessel, day, .. } = report
+  header = Header { vessel, day, haul_count: report.hauls.size, first_haul: first }
+  plain_spelling(definition, header, report.hauls[first..end])
 }
 
 // Returns none if the report can't be sent in messages of this size.
@@ -174,11 +179,43 @@ test "whatever is read from random bytes is a report that the tables allow" (see
   definition = Definition { ..random_definition(edit rng, 1), max_hauls: 2 }
   tables = Tables.new(definition)
   for size in 0..40 {
-    record = unpack(tables, concat([[1], List.filled_by(size, _ => u8(rng.below(256)))])) catch _ {
-      continue
-    }
+    message = concat([[1], List.filled_by(size, _ => u8(rng.below(256)))])
+    record = unpack(tables, message) catch _ { continue }
+    expect message == plain_spelling(definition, record.header, record.hauls)
 
     report = Report { vessel: record.header.vessel, day: record.header.day, hauls: record.hauls }
     expect unpack(tables, pack(tables, report, 1000)[0]).hauls == record.hauls
   }
+}
+
+test "in tiny tables, the byte strings that are read are the possible records, once each" {
+  one = Range { min: 1, max: 1 }
+  definition = Definition {
+    version: 1,
+    vessels: one,
+    days: one,
+    max_hauls: 2,
+    areas: [1],
+    gears: [1],
+    species: [1, 2, 3].map(code => Species { code, kg: one }),
+  }
+
+  // The largest number is below 2^16, and those below 2^8 are tried with and without padding.
+  tables = Tables.new(definition)
+  var read_count = 0
+  marks: List<List<u8>> = [[1], [0x81, 0]]
+  for mark in marks {
+    for n in 0..1 << 16 {
+      var numbers: List<List<u8>> = [u16(n).be_bytes()]
+      if n < 256 { numbers.push([u8(n)]) }
+      for number in numbers {
+        record = unpack(tables, mark + number) catch :damaged { continue }
+        expect mark + number == plain_spelling(definition, record.header, record.hauls)
+        read_count += 1
+      }
+    }
+  }
+
+  // There are 8 hauls. A message has none, the only one, the first or second of two, or both.
+  expect read_count == 1 + 8 + 2 * 8 + 8 * 8
 }
