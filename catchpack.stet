@@ -132,6 +132,8 @@ fn fill_message(tables: Tables, report: Report, first: Size, max_size: Int) -> (
     decreases report.hauls.size - end
     invariant holds_hauls(tables, body.value(), report.hauls[first..end])
     invariant if end > first { message.size <= max_size }
+
+    // The message so far can be sent as it is, unless it's still waiting for its first haul.
     invariant if end > first or report.hauls.size == 0 {
       is_excerpt(tables, message, report, first, end)
     }

@@ -4,9 +4,7 @@
 part of proved
 
 import /catchpack { are_full, carries, is_checked_report }
-import /src/format {
-  digits_of_haul, digits_of_hauls, digits_of_header, digits_of_species, position_of, weight_digit,
-}
+import /src/format { digits_of_haul, digits_of_hauls, digits_of_header, position_of }
 import /src/hauls { is_checked }
 import /src/number {
   are_in_range, smaller_is_no_longer, stacked, stacking_grows, stacks_in_turn, top_decides,
@@ -70,8 +68,9 @@ proof fn part_is_no_longer(
   whole = digits_of_hauls(tables, report.hauls[start..stop])
 
   part_is_smaller(tables, report.hauls[start..stop], first - start, end - start)
-  prove report.hauls[start..stop][first - start..end - start] == report.hauls[first..end]
   top_decides(part_header, stacked(part, 1), whole_header, stacked(whole, 1))
+
+  // Each message's number is its header's digits under its hauls'.
   stacks_in_turn(part_header, part, 1)
   stacks_in_turn(whole_header, whole, 1)
   smaller_is_no_longer(stacked(part_header + part, 1), stacked(whole_header + whole, 1))
@@ -110,9 +109,5 @@ proof fn haul_takes_room(tables: Tables, haul: Haul) {
   claim digits_of_haul(tables, haul)[2].radix > 1
 
   positions = haul.catches.map(item => position_of(tables, item))
-  prove every position in positions { 0 <= position < tables.species.size }
   ascending_fit(positions, tables.species.size)
-  prove are_in_range(digits_of_species(tables.presence, positions))
-  prove every item in haul.catches { are_in_range([weight_digit(tables, item)]) }
-  prove are_in_range(haul.catches.map(item => weight_digit(tables, item)))
 }

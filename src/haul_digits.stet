@@ -114,6 +114,4 @@ pub proof fn haul_follows_format(tables: Tables, n: Int, haul: Haul) {
   species_follow_format(tables.presence, rest)
   stacks_in_turn(species, weights, after_haul(tables, n))
   prove digits_of_haul(tables, haul)[2..] == species + weights
-  prove tables.areas.find(haul.area) == n % tables.areas.size
-  prove tables.gears.find(haul.gear) == n / tables.areas.size % tables.gears.size
 }

@@ -242,7 +242,6 @@ pub proof fn follows_format(tables: Tables, message: [u8], header: Header, hauls
   header_follows_format(tables, n, header)
   body_follows_format(tables, after_header(tables, n), hauls)
   stacks_in_turn(digits_of_header(tables, header), digits_of_hauls(tables, hauls), 1)
-  leb128.reads_back(message, tables.version)
   has_one_spelling(message[leb128.end(message, 0)..])
 }
 
