@@ -2,6 +2,7 @@
 
 ## Open questions
 - **Do the links check for damage?** The spec leaves the links to the C programs and charges for each byte, so a message has no checksum. `unpack` is no substitute for one: in short messages, 13 to 73 in 100 flipped bits are read as another catch, vessel or day, and in the last two bytes nearly all are (see README.md). A link that can deliver damaged bytes has to add a checksum of its own.
+- **Should `unpack` read other spellings of a message?** The spec doesn't say. It refuses a padded version or number, and a mask where a list is due, because `pack` never writes them and so they're a sign of damage. Another packer, or a link that pads messages, would have to keep to that.
 - **Who makes sure that changed tables get a new version?** The office does. Two sets of tables with one version can't be told apart, and would misread each other's messages.
 - **Can a boat correct a report?** The spec doesn't say, so a message has no revision number. Messages from two different reports for one vessel and day can't be told apart.
 
@@ -13,6 +14,8 @@
 5. A message marked with another table version is never interpreted.
 6. No message is longer than the link allows.
 7. A haul names its species by a list or by a mask, whichever is shorter.
+8. A report that the tables allow is packed if each of its hauls fits alone, and takes as few messages as any split that keeps them in order.
+9. A record has exactly one spelling in bytes, and it never changes, since boats at sea keep old builds.
 
 ## Other rules
 - One bad haul refuses the whole report, and nothing is sent. So does a haul that's too long for a message by itself.
@@ -23,4 +26,4 @@
 - The tables also set the range of vessels and days, and the most hauls in a day. Their bounds are 32-bit numbers, and none is negative.
 - The library keeps nothing between calls. The office's program notices a lost or repeated message by its vessel, day and haul positions.
 - A message for another version is refused with that version's number, so an office that keeps older tables can try again with the right ones.
-- A message is refused as damaged if its version or number is padded with needless bytes, or it has a mask where a list is due, since `pack` never writes either.
+- A message for another version is refused as such even if its version is padded.

@@ -84,16 +84,21 @@ This is how many in 1,000 damaged messages were read as something else. For each
 ## What's proved
 For any tables and any report:
 - If a report is packed, each of its messages can be unpacked alone, and gives the vessel, the day, the number of hauls and the place of its own. Together they give each haul exactly once, with the same area, gear, species and weights. Only the order of a haul's catches may change.
-- A report is refused if it has a weight, a vessel, a day or a number of hauls out of range, an unknown code, or a species twice in one haul. Any other refusal is one that says a message would be too long.
-- No message is longer than `max_size`.
+- A report is refused if it has a weight, a vessel, a day or a number of hauls out of range, an unknown code, or a species twice in one haul. The refusal names a fault that's really there, and the haul that has it.
+- Any other report is packed, unless one haul alone, or the one message of a day with no hauls, needs more than `max_size` bytes. That refusal gives the true size, and no other split between hauls would have fitted.
+- No message is longer than `max_size`, and one ends only where the next haul wouldn't fit. No split that keeps the hauls in order takes fewer messages. That counts messages, and not their bytes in total.
+- Every message that `pack` writes or `unpack` reads has just the bytes that the table above gives for its record, as src/format.stet states it. So each haul names its species by the shorter of the list and the mask, or by the list if they tie, and no two byte strings are read as the same record.
 - A message that's marked with another version is refused, whatever else it holds.
-- Whatever `unpack` returns, from any bytes, is allowed by the tables.
-- A haul's species take no more room in the number than the shorter of the list and the mask would, apart from the form's digit.
+- Whatever `unpack` returns, from any bytes, is allowed by the tables. That doesn't mean that it's what the boat sent: see Damaged messages.
+- `Tables_new` accepts a definition exactly when none of its ranges or lists is empty, and no list has a code twice. A refusal names a fault that's really there. The tables say just what the definition does, and are the same whatever the order of its lists.
 - `Tables_new`, `pack` and `unpack` always end, and never panic, given enough memory and valid C pointers and sizes.
 
-The proofs rely on the claims of Stet's own big numbers and LEB128.
+The claims are on those three functions, and in proved.stet. The proofs rely on the claims of Stet's own big numbers, LEB128 and sorting, and stop at the C interface. None of them shows that the boat and the office really have the same tables for one version.
 
 ## What's only tested
-- That the bytes are the format above, that a message is only ended or refused when the next haul doesn't fit, and so that good reports are packed at all. These are compared with a plain packer on random tables, and with messages worked by hand.
-- Which definitions `Tables_new` accepts, and the details in each refusal.
-- The C interface and the two callers, which test/hosts.sh builds and runs.
+- That src/format.stet is the format that boats already use. The bytes are compared with a separate plain packer on random tables, with messages worked by hand, and with the two messages above.
+- Which fault is named when there are several, and the words of the `_describe` functions, on a few examples.
+- How much damage gets through.
+- The C interface, threads that share tables, and the two callers, which test/hosts.sh builds and runs.
+
+The time for the fullest day was measured by hand.
