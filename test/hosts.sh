@@ -71,5 +71,18 @@ for padded in 8100 010000; do
 done
 check 1 "office: line 1: this isn't hex" 'echo 01xy | ./office'
 
+# An office that's stopped while the link is open has printed the day that it took from it. Its
+# complaint about the line after that shows how far it has got.
+mkfifo link replies
+timeout 20 ./office < link > booked 2> replies &
+exec 3> link 4< replies
+(cat sent; echo xy) >&3
+read -r _ <&4
+kill $!
+wait $! 2> /dev/null || true
+exec 3>&- 4<&-
+check 0 "$first_three
+$last" 'cat booked'
+
 # README.md warns of this: with no checksum, one flipped bit books a haul to another vessel.
 check 0 "$(echo "$last" | sed s/1277/1278/)" 'sed "1d; s/9c$/9d/" sent | ./office'
