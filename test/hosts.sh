@@ -84,5 +84,38 @@ exec 3>&- 4<&-
 check 0 "$first_three
 $last" 'cat booked'
 
+# The office answers each line in full before it waits for the next, however long its answer is.
+{
+  cat sent
+  echo xy
+  echo 02
+  ./boat 1277 20825 30 < /dev/null
+  for size in 30 340 4000; do
+    yes "$(cat day.txt)" 2> /dev/null | head -n 99 | ./boat 1277 20825 $size
+  done
+} > mixed
+timeout 20 ./office < link > replies 2>&1 &
+exec 3> link 4< replies
+number=0
+while read -r message; do
+  number=$((number + 1))
+  echo "$message" >&3
+  echo "$message" | ./office 2>&1 | sed "s/line 1:/line $number:/" | while read -r expected; do
+    read -r reply <&4 || true
+    if [ "$reply" != "$expected" ]; then
+      printf 'FAILED: line %s was answered with "%s", and not "%s"\n' $number "$reply" "$expected"
+      exit 1
+    fi
+  done
+done < mixed
+exec 3>&- 4<&-
+wait
+
+# An office that can't write takes no more from the link, whatever the size of the message.
+for message in $(grep ^01 mixed); do
+  check 2 "office: line 1: can't write its hauls: Bad file descriptor" \
+    "yes $message 2> /dev/null | timeout 20 ./office 1< /dev/null"
+done
+
 # README.md warns of this: with no checksum, one flipped bit books a haul to another vessel.
 check 0 "$(echo "$last" | sed s/1277/1278/)" 'sed "1d; s/9c$/9d/" sent | ./office'
