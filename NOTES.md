@@ -27,3 +27,4 @@
 - The library keeps nothing between calls. The office's program notices a lost or repeated message by its vessel, day and haul positions.
 - A message for another version is refused with that version's number, so an office that keeps older tables can try again with the right ones.
 - A message for another version is refused as such even if its version is padded.
+- The sample office prints each message's hauls before it takes the next. If it can't write them, it names the line and exits with 2.

@@ -1,9 +1,11 @@
 // The program ashore. It reads messages in hex, one on each line and in any order, and prints their
 // hauls. A message that it can't read is reported, and doesn't stop the others.
 #include <ctype.h>
+#include <errno.h>
 #include <inttypes.h>
 #include <stdio.h>
 #include <stdlib.h>
+#include <string.h>
 
 #include "tables.h"
 
@@ -64,9 +66,15 @@ int main(void) {
     snprintf(where, sizeof where, "office: line %zu", ++line_number);
     while (size > 0 && isspace((unsigned char)line[size - 1])) size--;
     if (size > 0 && !receive(&tables, where, line, (size_t)size)) status = 1;
+
+    // The link won't deliver a message again, so its hauls go out before we take the next.
+    if (fflush(stdout) || ferror(stdout)) {
+      fprintf(stderr, "%s: can't write its hauls: %s\n", where, strerror(errno));
+      exit(2);
+    }
   }
 
-  if (!feof(stdin) || fflush(stdout) || ferror(stdout)) {
+  if (!feof(stdin)) {
     perror("office");
     status = 2;
   }
