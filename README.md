@@ -88,7 +88,7 @@ For any tables and any report:
 - Any other report is packed, unless one haul alone, or the one message of a day with no hauls, needs more than `max_size` bytes. That refusal gives the true size, and no other split between hauls would have fitted.
 - No message is longer than `max_size`, and one ends only where the next haul wouldn't fit. No split that keeps the hauls in order takes fewer messages. That counts messages, and not their bytes in total.
 - Every message that `pack` writes or `unpack` reads has just the bytes that the table above gives for its record, as src/format.stet states it. So each haul names its species by the shorter of the list and the mask, or by the list if they tie, and no two byte strings are read as the same record.
-- A message that's marked with another version is refused, whatever else it holds.
+- A message that's marked with another version is refused with that version's number, whatever else it holds. Any other message that's refused is called damaged.
 - Whatever `unpack` returns, from any bytes, is allowed by the tables. That doesn't mean that it's what the boat sent: see Damaged messages.
 - `Tables_new` accepts a definition exactly when none of its ranges or lists is empty, and no list has a code twice. A refusal names a fault that's really there. The tables say just what the definition does, and are the same whatever the order of its lists.
 - `Tables_new`, `pack` and `unpack` always end, and never panic, given enough memory and valid C pointers and sizes.

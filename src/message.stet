@@ -159,6 +159,11 @@ export fn unpack(tables: Tables, message: [u8]) -> Record fails Unreadable {
     }
   }
 
+  // The office is never sent to look for tables that the message doesn't ask for.
+  claim if fails :other_version(version) {
+    is_marked(message, version) and version != tables.version
+  }
+
   claim never panics
   claim terminates
 

@@ -40,6 +40,12 @@ test "a message with no mark or no number is damaged" {
   expect unpack(small_tables(), each(List<u8>(), [0x87], [7], [7, 0], [7, 1])) fails :damaged
 }
 
+test "a mark that has over 64 bits is damaged, and isn't read as its lowest 64" {
+  number = message_of(small_tables(), header, two_hauls())[1..]
+  mark = concat([[each(0x87, 0x88)], List.filled(each(8, 9), u8(0x80)), [2]])
+  expect unpack(small_tables(), mark + number) fails :damaged
+}
+
 test "a message whose mark or number is padded is damaged" {
   number = message_of(small_tables(), header, two_hauls())[1..]
   expect unpack(small_tables(), concat([[7], number])) succeeds
