@@ -23,7 +23,9 @@ Each line of hosts/c/day.txt is a haul, as `AREA GEAR SPECIES:KG ...`. This pack
 | `catchpack_pack(&tables, &report, max_size)` | the messages | `catchpack_drop_U8ListList` |
 | `catchpack_unpack(&tables, message)` | a record: vessel, day, hauls, and their place in the report | `catchpack_drop_Record` |
 
-Each returns either `ok` or `failed`, and a failure owns no memory. dist/c/catchpack.h has the types, and a `_describe` function for each kind of failure. Leave `capacity` 0 in your own lists. Running out of memory aborts the process, unless the call is inside `catchpack_TRY`.
+Each returns either `ok` or `failed`, and a failure owns no memory. dist/c/catchpack.h has the types, and a `_describe` function for each kind of failure. Leave `capacity` 0 in your own lists.
+
+Running out of memory aborts the process, unless the call is inside `catchpack_TRY(&heap, …)`. **Free what such a call gives inside `catchpack_TRY` too, with the same heap,** since a bare `catchpack_drop_…` would crash. If a call does run out, everything that was made with that heap is gone, tables included.
 
 This program uses the sample tables, and builds as the two above do. Put your office's own in hosts/c/tables.c, and **give them a new version whenever they change.**
 ```c
@@ -99,6 +101,6 @@ The claims are on those three functions, and in proved.stet. The proofs rely on 
 - That src/format.stet is the format that boats already use. The bytes are compared with a separate plain packer on random tables, with messages worked by hand, and with the two messages above.
 - Which fault is named when there are several, and the words of the `_describe` functions, on a few examples.
 - How much damage gets through.
-- The C interface, threads that share tables, and the two callers, which test/hosts.sh builds and runs.
+- The C interface, threads that share tables, running out of memory, and the two callers, which test/hosts.sh builds and runs.
 
 The time for the fullest day was measured by hand.

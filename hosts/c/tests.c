@@ -164,6 +164,45 @@ static void test_bad_tables(void) {
   catchpack_drop_Text(&text);
 }
 
+// Makes tables, packs a day, reads it back and frees it all, as README.md says to with a heap.
+// Returns false if the heap ran out, which frees all that was made with it.
+static bool fits_in_heap(const catchpack_Report *report, size_t limit) {
+  catchpack_Heap heap = {.limit = limit};
+  catchpack_TablesOrBadTables made;
+  catchpack_U8ListListOrRefusal packed;
+  catchpack_RecordOrUnreadable read;
+
+#define TRY(call)                                            \
+  do {                                                       \
+    catchpack_TryStatus status = catchpack_TRY(&heap, call); \
+    if (status == catchpack_OUT_OF_MEMORY) return false;     \
+    EXPECT(status == catchpack_RETURNED);                    \
+  } while (0)
+
+  TRY(made = catchpack_Tables_new(&sample_definition));
+  EXPECT(made.kind == catchpack_TablesOrBadTables_ok);
+  TRY(packed = catchpack_pack(&made.ok, report, INT64_MAX));
+  EXPECT(packed.kind == catchpack_U8ListListOrRefusal_ok);
+  TRY(read = unpack(&made.ok, packed.ok.data[0].data, packed.ok.data[0].size));
+  EXPECT(read.kind == catchpack_RecordOrUnreadable_ok && read.ok.hauls.size == report->hauls.size);
+  for (size_t i = 0; i < report->hauls.size; i++) EXPECT(is_same_haul(read.ok.hauls.data[i], report->hauls.data[i]));
+
+  TRY(catchpack_drop_Record(&read.ok));
+  TRY(catchpack_drop_U8ListList(&packed.ok));
+  TRY(catchpack_drop_Tables(&made.ok));
+  return true;
+#undef TRY
+}
+
+static void test_out_of_memory(void) {
+  uint64_t seed = 5;
+  catchpack_Report report = random_report(&seed, &sample_definition, 99, 100);
+  size_t limit = 1;
+  for (; !fits_in_heap(&report, limit); limit += 256) EXPECT(limit < 1 << 20);
+  EXPECT(limit > 1);
+  free_report(&report);
+}
+
 static void test_other_versions(const catchpack_Tables *tables) {
   for (uint8_t version = 2; version < 128; version++) {
     uint8_t message[] = {version, 0x2d, 0xff, 0x47, 0xc4};
@@ -285,6 +324,7 @@ int main(void) {
   test_large_tables();
   test_refused_weight(&tables);
   test_bad_tables();
+  test_out_of_memory();
   test_other_versions(&tables);
   test_damage(&tables);
   test_damage_figures(&tables);
