@@ -2,7 +2,8 @@
 
 ## Open questions
 - **Do the links check for damage?** The spec leaves the links to the C programs and charges for each byte, so a message has no checksum. `unpack` is no substitute for one: in short messages, 13 to 73 in 100 flipped bits are read as another catch, vessel or day, and in the last two bytes nearly all are (see README.md). A link that can deliver damaged bytes has to add a checksum of its own.
-- **Should `unpack` read other spellings of a message?** The spec doesn't say. It refuses a padded version or number, and a mask where a list is due, because `pack` never writes them and so they're a sign of damage. Another packer, or a link that pads messages, would have to keep to that.
+- **Does a link pad messages at the end?** A message doesn't give its own length, so the link has to. With zeros added, most are refused, and up to 13 in 1,000 are read as hauls that nobody made. A length would cost a byte or two in each message, and change the format.
+- **Should `unpack` read other spellings of a message?** The spec doesn't say. It refuses a padded version, zeros in front of the number, and a mask where a list is due, because `pack` never writes them and so they're a sign of damage. Another packer would have to keep to that.
 - **Who makes sure that changed tables get a new version?** The office does. Two sets of tables with one version can't be told apart, and would misread each other's messages.
 - **Can a boat correct a report?** The spec doesn't say, so a message has no revision number. Messages from two different reports for one vessel and day can't be told apart.
 

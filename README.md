@@ -69,19 +69,19 @@ It's the tables' version in LEB128, which is one byte up to 127, and then a numb
 
 S is the number of species in the table, and L is the longest list, up to S, for which S^L ≤ 2^S. Species and weights go in order of code.
 
-`unpack` reads a record only in this one spelling. It refuses a padded version or number, and a mask where a list is due, as damaged.
+`unpack` reads a record only in this one spelling. It refuses a padded version, zeros in front of the number, and a mask where a list is due, as damaged. **Bytes after the end can't be told from the number,** so if a link pads its packets, give `unpack` just the length that was sent.
 
 ## Damaged messages
-**There's no checksum, so the link has to deliver a message intact or not at all.** A message has almost no spare values, so a damaged one is often a good message that says something else. The shorter it is, the likelier that is. The last bytes decide the vessel and the day, and a flipped bit there nearly always gets through: end the second message above with `9d` for `9c`, and its haul is booked to vessel 1278.
+**There's no checksum, so the link has to deliver a message intact or not at all.** A message has almost no spare values, so a damaged one is often a good message that says something else. The shorter it is, the likelier that is. The last bytes decide the vessel and the day, and a flipped bit there nearly always gets through: end the second message above with `9d` for `9c`, and its haul is booked to vessel 1278. Add two zero bytes to vessel 1277's report of no hauls on day 20837, and it's read as a haul by vessel 2300.
 
-This is how many in 1,000 damaged messages were read as something else. For each row, hosts/c/tests.c packs 1,000 random days of trawling with the sample tables, and tries every cut and every flip of one bit after the version. Other tables and catches will give other figures.
+This is how many in 1,000 damaged messages were read as something else. For each row, hosts/c/tests.c packs 1,000 random days of trawling with the sample tables, and tries every cut and every flip of one bit after the version, and 1 to 8 zero bytes at the end. Other tables and catches will give other figures.
 
-| A day's hauls | `max_size` | Cut short | A bit flipped | A bit flipped in the last two bytes |
-|-|-:|-:|-:|-:|
-| 4 to 8 | 340 | 3 | 54 | 1,000 |
-| 4 to 8 | 30 | 6 | 132 | 1,000 |
-| 1 | 30 | 5 | 233 | 1,000 |
-| none | 30 | 0 | 732 | 1,000 |
+| A day's hauls | `max_size` | Cut short | Zeros added | A bit flipped | A bit flipped in the last two bytes |
+|-|-:|-:|-:|-:|-:|
+| 4 to 8 | 340 | 3 | 1 | 54 | 1,000 |
+| 4 to 8 | 30 | 6 | 4 | 132 | 1,000 |
+| 1 | 30 | 5 | 4 | 233 | 1,000 |
+| none | 30 | 0 | 13 | 732 | 1,000 |
 
 ## What's proved
 For any tables and any report:

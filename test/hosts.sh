@@ -119,3 +119,7 @@ done
 
 # README.md warns of this: with no checksum, one flipped bit books a haul to another vessel.
 check 0 "$(echo "$last" | sed s/1277/1278/)" 'sed "1d; s/9c$/9d/" sent | ./office'
+
+# And of this: two zeros after a day with no hauls make it another vessel's haul.
+check 0 'vessel 2300, day 21146, haul 18 of 29: 317 7' \
+  './boat 1277 20837 30 < /dev/null | sed "s/$/0000/" | ./office'

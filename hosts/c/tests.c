@@ -253,7 +253,7 @@ typedef struct {
 } Tally;
 
 typedef struct {
-  Tally cuts, flips, last_flips;
+  Tally cuts, pads, flips, last_flips;
 } Damage;
 
 static void count(Tally *tally, bool was_read) {
@@ -264,7 +264,14 @@ static void count(Tally *tally, bool was_read) {
 static size_t read_in_1000(Tally tally) { return (2000 * tally.read + tally.tried) / (2 * tally.tried); }
 
 // Tries every way to cut a message short, or to flip one bit, that leaves its version's byte alone.
+// It also adds up to eight zero bytes at the end, as a link with packets of a fixed size would.
 static void try_damage(const catchpack_Tables *tables, catchpack_U8List message, Damage *damage) {
+  uint8_t *padded = calloc(message.size + 8, 1);
+  EXPECT(padded);
+  memcpy(padded, message.data, message.size);
+  for (size_t zeros = 1; zeros <= 8; zeros++) count(&damage->pads, is_read(tables, padded, message.size + zeros));
+  free(padded);
+
   for (size_t at = 1; at < message.size; at++) {
     count(&damage->cuts, is_read(tables, message.data, at));
     for (int bit = 0; bit < 8; bit++) {
@@ -305,15 +312,22 @@ static void test_damage_figures(const catchpack_Tables *tables) {
   struct {
     size_t least_hauls, most_hauls;
     int64_t max_size;
-    size_t cuts, flips, last_flips;
-  } rows[] = {{4, 8, 340, 3, 54, 1000}, {4, 8, 30, 6, 132, 1000}, {1, 1, 30, 5, 233, 1000}, {0, 0, 30, 0, 732, 1000}};
+    size_t cuts, pads, flips, last_flips;
+  } rows[] = {
+      {4, 8, 340, 3, 1, 54, 1000},
+      {4, 8, 30, 6, 4, 132, 1000},
+      {1, 1, 30, 5, 4, 233, 1000},
+      {0, 0, 30, 0, 13, 732, 1000},
+  };
 
   for (size_t i = 0; i < COUNT(rows); i++) {
     Damage damage = damage_days(tables, rows[i].least_hauls, rows[i].most_hauls, rows[i].max_size);
-    size_t cuts = read_in_1000(damage.cuts), flips = read_in_1000(damage.flips);
-    size_t last_flips = read_in_1000(damage.last_flips);
-    printf("row %zu, read in 1000: %zu cuts, %zu flips, %zu in the last two bytes\n", i + 1, cuts, flips, last_flips);
-    EXPECT(cuts == rows[i].cuts && flips == rows[i].flips && last_flips == rows[i].last_flips);
+    size_t cuts = read_in_1000(damage.cuts), pads = read_in_1000(damage.pads);
+    size_t flips = read_in_1000(damage.flips), last_flips = read_in_1000(damage.last_flips);
+    printf("row %zu, read in 1000: %zu cuts, %zu pads, %zu flips, %zu in the last two bytes\n", i + 1, cuts, pads,
+           flips, last_flips);
+    EXPECT(cuts == rows[i].cuts && pads == rows[i].pads);
+    EXPECT(flips == rows[i].flips && last_flips == rows[i].last_flips);
   }
 }
 
