@@ -4,8 +4,10 @@
 - **Do the links check for damage?** The spec leaves the links to the C programs and charges for each byte, so a message has no checksum. `unpack` is no substitute for one: in short messages, 13 to 73 in 100 flipped bits are read as another catch, vessel or day, and in the last two bytes nearly all are (see README.md). A link that can deliver damaged bytes has to add a checksum of its own.
 - **Does a link pad messages at the end?** A message doesn't give its own length, so the link has to. With zeros added, most are refused, and up to 13 in 1,000 are read as hauls that nobody made. A length would cost a byte or two in each message, and change the format.
 - **Should `unpack` read other spellings of a message?** The spec doesn't say. It refuses a padded version, zeros in front of the number, and a mask where a list is due, because `pack` never writes them and so they're a sign of damage. Another packer would have to keep to that.
-- **Who makes sure that changed tables get a new version?** The office does. Two sets of tables with one version can't be told apart, and would misread each other's messages.
-- **Can a boat correct a report?** The spec doesn't say, so a message has no revision number. Messages from two different reports for one vessel and day can't be told apart.
+- **Who makes sure that changed tables get a new version?** The office does. Two sets of tables with one version can't be told apart, and misread each other's messages: move the range of days on by a year, and every message is booked a year out. A hash of the tables could serve as the version with no change to the format, for about four more bytes a message if it has 32 bits.
+- **Can a boat correct a report?** The spec doesn't say, so a message has no revision number. Messages from two different reports for one vessel and day can't be told apart. If part of a correction is lost, the day can look complete with the old weights. A revision number would change the format.
+- **Who weeds out repeats?** The library keeps nothing between calls, and the sample office prints a repeated message again, and says nothing of a lost one. A real office has to track each haul by its vessel, day and position. Comparing bytes isn't enough, since a report that's sent again with another `max_size` is split differently.
+- **Fewest messages, or fewest bytes?** Each message takes as many hauls as fit, which gives the fewest messages. Another split can round up to whole bytes less. On 1,000 random days of trawling, the best one saved 3 bytes in 1,000 at a `max_size` of 30 or 50, and never over 2 in a day. Searching for it wouldn't change the format.
 
 ## Rules that always hold
 1. Every weight comes back exact to the kilogram, under its own species, haul, vessel and day.
@@ -25,7 +27,6 @@
 - A haul may have no catch. A day with no hauls takes one message.
 - Hauls keep their order, and each message takes as many as fit. A haul's catches come back in order of species code.
 - The tables also set the range of vessels and days, and the most hauls in a day. Their bounds are 32-bit numbers, and none is negative.
-- The library keeps nothing between calls. The office's program notices a lost or repeated message by its vessel, day and haul positions.
 - A message for another version is refused with that version's number, so an office that keeps older tables can try again with the right ones.
 - A message for another version is refused as such even if its version is padded.
 - The sample office prints each message's hauls before it takes the next. If it can't write them, it names the line and exits with 2.

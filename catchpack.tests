@@ -1,5 +1,8 @@
 import ./src/message { Record, unpack }
-import ./src/samples { cod, haddock, halibut, haul_of, redfish, saithe, small_tables }
+import ./src/samples {
+  cod, haddock, halibut, haul_of, redfish, saithe, small_definition, small_tables,
+}
+import ./src/tables { Definition, Range }
 
 fn report_of(hauls: [Haul]) -> Report { Report { vessel: 1277, day: 42, hauls } }
 
@@ -75,4 +78,10 @@ test "a vessel, a day or a number of hauls outside the tables is refused" {
 
   expect pack(small_tables(), Report { ..report, day: each(0, 366) }, 340) fails :day_out_of_range
   expect pack(small_tables(), report_of(List.filled(100, haul_of([]))), 340) fails :too_many_hauls
+}
+
+// NOTES.md warns of this. Only the version is sent, and nothing else about the tables.
+test "tables that changed without a new version misread a message" {
+  next_year = Tables.new(Definition { ..small_definition(), days: Range { min: 366, max: 730 } })
+  expect unpack(next_year, pack(small_tables(), three_hauls(), 340)[0]).header.day == 42 + 365
 }

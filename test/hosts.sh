@@ -123,3 +123,9 @@ check 0 "$(echo "$last" | sed s/1277/1278/)" 'sed "1d; s/9c$/9d/" sent | ./offic
 # And of this: two zeros after a day with no hauls make it another vessel's haul.
 check 0 'vessel 2300, day 21146, haul 18 of 29: 317 7' \
   './boat 1277 20837 30 < /dev/null | sed "s/$/0000/" | ./office'
+
+# NOTES.md warns of these. The sample office prints a repeated message again, and a correction whose
+# first message is lost looks like a repeat, so the day seems complete with the old weight.
+check 0 "$last
+$last" 'sed "1d; 2p" sent | ./office'
+check 0 "$(sed 1d sent)" 'sed s/1:4210/1:421/ day.txt | ./boat 1277 20825 30 | sed 1d'
