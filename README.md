@@ -99,8 +99,8 @@ The claims are on those three functions, and in proved.stet. The proofs rely on 
 
 ## What's only tested
 - That src/format.stet is the format that boats already use. The bytes are compared with a separate plain packer on random tables, with messages worked by hand, and with the two messages above.
-- Which fault is named when there are several, and the words of the `_describe` functions, on a few examples.
+- The words of the `_describe` functions, on one example of each kind of failure.
 - How much damage gets through.
 - The C interface, threads that share tables, running out of memory, and the two callers, which test/hosts.sh builds and runs.
 
-The time for the fullest day was measured by hand.
+Which fault is named when there are several is neither proved nor promised. The time for the fullest day was measured by hand.

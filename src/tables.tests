@@ -39,3 +39,15 @@ test "a range includes both of its ends" {
   expect range.radix() == 3
   expect Range { min: 0, max: 0xffff_ffff }.radix() == 1 << 32
 }
+
+test "each fault in the tables has its own words" {
+  expect BadTables.no_vessels.describe() == "the range of vessels is empty"
+  expect BadTables.no_days.describe() == "the range of days is empty"
+  expect BadTables.no_areas.describe() == "there are no areas"
+  expect BadTables.no_gears.describe() == "there is no gear"
+  expect BadTables.no_species.describe() == "there are no species"
+  expect BadTables.no_weights(9).describe() == "the range of weights for species 9 is empty"
+  expect BadTables.repeated_area(3).describe() == "area 3 is listed twice"
+  expect BadTables.repeated_gear(6).describe() == "gear 6 is listed twice"
+  expect BadTables.repeated_species(1).describe() == "species 1 is listed twice"
+}
