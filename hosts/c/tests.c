@@ -89,8 +89,16 @@ static void expect_round_trip(const catchpack_Tables *tables, catchpack_Report r
   free_report(&report);
 }
 
-static void *send_random_days(void *tables) {
-  uint64_t seed = 1;
+// Each boat has its own seed, so that one thread's data can't pass for another's.
+typedef struct {
+  pthread_t thread;
+  const catchpack_Tables *tables;
+  uint64_t seed;
+} Boat;
+
+static void *send_random_days(void *boat) {
+  const catchpack_Tables *tables = ((Boat *)boat)->tables;
+  uint64_t seed = ((Boat *)boat)->seed;
   for (size_t haul_count = 0; haul_count <= sample_definition.max_hauls; haul_count++) {
     catchpack_Report report = random_report(&seed, &sample_definition, haul_count, below(&seed, 101));
     expect_round_trip(tables, report, 50 + (int64_t)below(&seed, 291));
@@ -99,11 +107,12 @@ static void *send_random_days(void *tables) {
 }
 
 static void test_threads_share_tables(catchpack_Tables *tables) {
-  pthread_t threads[4];
-  for (size_t i = 0; i < COUNT(threads); i++) {
-    EXPECT(!pthread_create(&threads[i], NULL, send_random_days, tables));
+  Boat boats[4];
+  for (size_t i = 0; i < COUNT(boats); i++) {
+    boats[i] = (Boat){.tables = tables, .seed = 1 + i};
+    EXPECT(!pthread_create(&boats[i].thread, NULL, send_random_days, &boats[i]));
   }
-  for (size_t i = 0; i < COUNT(threads); i++) EXPECT(!pthread_join(threads[i], NULL));
+  for (size_t i = 0; i < COUNT(boats); i++) EXPECT(!pthread_join(boats[i].thread, NULL));
 }
 
 static void test_fullest_day(const catchpack_Tables *tables) {
