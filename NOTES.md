@@ -2,7 +2,7 @@
 
 ## Open questions
 - **Do the links check for damage?** The spec leaves the links to the C programs and charges for each byte, so a message has no checksum. `unpack` is no substitute for one: in short messages, 13 to 73 in 100 flipped bits are read as another catch, vessel or day, and in the last two bytes nearly all are (see README.md). A link that can deliver damaged bytes has to add a checksum of its own.
-- **Does a link pad messages at the end?** A message doesn't give its own length, so the link has to. With zeros added, most are refused, and up to 13 in 1,000 are read as hauls that nobody made. A length would cost a byte or two in each message, and change the format.
+- **Does a link pad messages at the end?** A message doesn't give its own length, so the link has to. With zeros added, most are refused, but on average 1 to 13 in 1,000 are read as hauls that nobody made, and about 40 if two zeros follow a day with no hauls. A length would cost a byte or two in each message, and change the format.
 - **Should `unpack` read other spellings of a message?** The spec doesn't say. It refuses a padded version, zeros in front of the number, and a mask where a list is due, because `pack` never writes them and so they're a sign of damage. Another packer would have to keep to that.
 - **Who makes sure that changed tables get a new version?** The office does. Two sets of tables with one version can't be told apart, and misread each other's messages: move the range of days on by a year, and every message is booked a year out. A hash of the tables could serve as the version with no change to the format, for about four more bytes a message if it has 32 bits.
 - **Can a boat correct a report?** The spec doesn't say, so a message has no revision number. Messages from two different reports for one vessel and day can't be told apart. If part of a correction is lost, the day can look complete with the old weights. A revision number would change the format.
