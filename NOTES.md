@@ -1,24 +1,22 @@
 # Notes
 
 ## Open questions
-- **Do the links check for damage?** The spec leaves the links to the C programs and charges for each byte, so a message has no checksum. `unpack` is no substitute for one: in short messages, 13 to 73 in 100 flipped bits are read as another catch, vessel or day, and in the last two bytes nearly all are (see README.md). A link that can deliver damaged bytes has to add a checksum of its own.
-- **Does a link pad messages at the end?** A message doesn't give its own length, so the link has to. With zeros added, most are refused, but on average 1 to 13 in 1,000 are read as hauls that nobody made, and about 40 if two zeros follow a day with no hauls. A length would cost a byte or two in each message, and change the format.
-- **Should `unpack` read other spellings of a message?** The spec doesn't say. It refuses a padded version, zeros in front of the number, and a mask where a list is due, because `pack` never writes them and so they're a sign of damage. Another packer would have to keep to that.
-- **Who makes sure that changed tables get a new version?** The office does. Two sets of tables with one version can't be told apart, and misread each other's messages: move the range of days on by a year, and every message is booked a year out. A hash of the tables could serve as the version with no change to the format, for about four more bytes a message if it has 32 bits.
-- **Can a boat correct a report?** The spec doesn't say, so a message has no revision number. Messages from two different reports for one vessel and day can't be told apart. If part of a correction is lost, the day can look complete with the old weights. A revision number would change the format.
-- **Who weeds out repeats?** The library keeps nothing between calls, and the sample office prints a repeated message again, and says nothing of a lost one. A real office has to track each haul by its vessel, day and position. Comparing bytes isn't enough, since a report that's sent again with another `max_size` is split differently.
-- **Fewest messages, or fewest bytes?** Each message takes as many hauls as fit, which gives the fewest messages. Another split can round up to whole bytes less. On 1,000 random days of trawling, the best one saved 3 bytes in 1,000 at a `max_size` of 30 or 50, and never over 2 in a day. Searching for it wouldn't change the format.
+- **What settles a conflict at revision 99?** Only a higher revision does, and there's none. The day stays in conflict until the office leaves the wrong messages out of its pile.
 
 ## Rules that always hold
-1. Every weight comes back exact to the kilogram, under its own species, haul, vessel and day.
+1. Every weight comes back exact to the kilogram, under its own species, haul, vessel, day and revision.
 2. A weight outside its range is refused. It's never rounded, clamped or left out.
-3. Every haul is in exactly one message, and whole.
+3. Every haul is in exactly one message, and whole. When hauls are sent again, so is each one that was asked for, and no other is sent.
 4. Any one message can be read, even if all the others are lost.
 5. A message marked with another table version is never interpreted.
 6. No message is longer than the link allows.
 7. A haul names its species by a list or by a mask, whichever is shorter.
 8. A report that the tables allow is packed if each of its hauls fits alone, and takes as few messages as any split that keeps them in order.
 9. A record has exactly one spelling in bytes, and it never changes, since boats at sea keep old builds.
+10. Corrections and hauls that are sent again keep all of those rules.
+11. Each message of a correction gives its revision, is at most 2 bytes longer than at revision 0, and is refused by a build from before there were revisions.
+12. A day is complete only when every haul of its highest revision seen has arrived. It then has each exactly once, and nothing from another revision.
+13. Neither the order of arrival nor a repeated message changes a day.
 
 ## Other rules
 - One bad haul refuses the whole report, and nothing is sent. So does a haul that's too long for a message by itself.
@@ -27,6 +25,16 @@
 - A haul may have no catch. A day with no hauls takes one message.
 - Hauls keep their order, and each message takes as many as fit. A haul's catches come back in order of species code.
 - The tables also set the range of vessels and days, and the most hauls in a day. Their bounds are 32-bit numbers, and none is negative.
+- A revision is from 0 to 99, and any other is refused. A correction is the whole day again, with any number of hauls. Its 2 extra bytes count toward the size limit, so it may be split differently, or refused where the first report fitted.
+- Hauls that are sent again go in the report's order, and neighbours share a message as far as they fit. Positions may come in any order, a repeated one counts once, and none gives no messages. One that the report lacks is refused. The whole report is checked first, but only the hauls asked for have to fit.
+- Gathering gives one entry for each vessel and day, sorted by vessel and then day, from just the messages of its highest revision. So a conflict in a lower revision doesn't matter.
+- A day is in conflict if two of those messages disagree about the number of hauls, or about one haul, even if hauls are missing too.
+- A complete day's totals have each species that a haul lists, even at 0 kg, in order of code.
+- An unreadable message is listed with its place in the pile and its reason, each time that it's there, and affects no day. Nothing is kept between calls.
 - A message for another version is refused with that version's number, so an office that keeps older tables can try again with the right ones.
 - A message for another version is refused as such even if its version is padded.
-- The sample office prints each message's hauls before it takes the next. If it can't write them, it names the line and exits with 2.
+- Damage and padding are the link's job, and giving changed tables a new version is the office's.
+- The library counts positions and places from 0. Its descriptions and the sample programs count from 1.
+- The sample boat exits with 1 if the library refuses a revision or a haul's number, 0 included. It exits with 2 for an option that it can't read, such as a run that goes backward or an option that's given twice. An empty LIST sends nothing.
+- Without `--days`, the sample office prints each message's hauls before it takes the next. If it can't write them, it names the line and exits with 2.
+- With `--days`, it still reports each unreadable line as it comes. It exits with 2 if it can't write the entries. Missing hauls and conflicts don't change how it exits.
