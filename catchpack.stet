@@ -8,12 +8,15 @@ must only panic explicitly
 import ./src/format { message_for }
 import ./src/haul_digits { push_haul }
 import ./src/hauls { Haul, HaulProblem, checked, has_problem, is_allowed, is_checked, is_same_haul }
-import ./src/message { Header, first_haul_in, follows_format, holds_hauls, says, seal }
+import ./src/message {
+  Header, first_haul_in, follows_format, holds_hauls, max_revision, says, seal,
+}
 import ./src/number { Number }
 import ./src/tables { Tables }
 
-// One boat's hauls on one day. A haul's catches may be in any order.
-pub data Report { vessel: Int, day: Int, hauls: List<Haul> }
+// One boat's hauls on one day. A haul's catches may be in any order. The first report is revision
+// 0, and a correction is the whole day again under a higher one, up to 99.
+pub data Report { vessel: Int, day: Int, hauls: List<Haul>, revision: Int = 0 }
 
 // A position in a report counts from 0.
 pub data BadHaul { position: Size, problem: HaulProblem }
@@ -29,6 +32,7 @@ pub type Refusal =
   | haul_too_long(LongHaul)
   // The report has no hauls, and its one message would take this many bytes.
   | header_too_long(Size)
+  | revision_out_of_range
 
 Refusal is Shown {
   fn text(self) -> Text {
@@ -39,6 +43,7 @@ Refusal is Shown {
       :bad_haul(haul) => "haul {haul.position + 1}: {haul.problem}"
       :haul_too_long(haul) => "haul {haul.position + 1} needs a message of {haul.size} bytes"
       :header_too_long(size) => "a report with no hauls needs a message of {size} bytes"
+      :revision_out_of_range => "the revision isn't from 0 to {max_revision}"
     }
   }
 }
@@ -101,6 +106,7 @@ pub fn checked_report(tables: Tables, report: Report) -> Report fails Refusal {
 
   if not tables.vessels.has(report.vessel) { fail :vessel_out_of_range }
   if not tables.days.has(report.day) { fail :day_out_of_range }
+  if not (0 <= report.revision <= max_revision) { fail :revision_out_of_range }
   if report.hauls.size > tables.max_hauls { fail :too_many_hauls }
 
   var hauls = List<Haul>()
@@ -110,7 +116,7 @@ pub fn checked_report(tables: Tables, report: Report) -> Report fails Refusal {
     })
   }
 
-  Report { vessel: report.vessel, day: report.day, hauls }
+  Report { vessel: report.vessel, day: report.day, hauls, revision: report.revision }
 }
 
 // Returns a message with as many hauls as fit, from `first` on, and the position after its last.
@@ -160,12 +166,13 @@ fn fill_message(tables: Tables, report: Report, first: Size, max_size: Int) -> (
 
 // The header of the message that begins at this haul.
 pub fn Report.header(self, first_haul: Int) -> Header {
-  Header { vessel: @vessel, day: @day, haul_count: @hauls.size, first_haul }
+  Header { vessel: @vessel, day: @day, haul_count: @hauls.size, first_haul, revision: @revision }
 }
 
 pub spec fn is_allowed_report(tables: Tables, report: Report) -> Bool {
   tables.vessels.min <= report.vessel <= tables.vessels.max
     and tables.days.min <= report.day <= tables.days.max
+    and 0 <= report.revision <= 99
     and report.hauls.size <= tables.max_hauls
     and every haul in report.hauls { is_allowed(tables, haul) }
 }
@@ -175,6 +182,7 @@ pub spec fn breaks_rule(tables: Tables, report: Report, refusal: Refusal) -> Boo
   match refusal {
     :vessel_out_of_range => not (tables.vessels.min <= report.vessel <= tables.vessels.max)
     :day_out_of_range => not (tables.days.min <= report.day <= tables.days.max)
+    :revision_out_of_range => not (0 <= report.revision <= 99)
     :too_many_hauls => report.hauls.size > tables.max_hauls
     :bad_haul(BadHaul { position, problem }) =>
       position < report.hauls.size and has_problem(tables, report.hauls[position], problem)
@@ -190,6 +198,7 @@ pub spec fn is_checked_report(tables: Tables, report: Report) -> Bool {
 pub spec fn is_same_report(a: Report, b: Report) -> Bool {
   a.vessel == b.vessel
     and a.day == b.day
+    and a.revision == b.revision
     and a.hauls.size == b.hauls.size
     and every i in 0..a.hauls.size { is_same_haul(a.hauls[i], b.hauls[i]) }
 }

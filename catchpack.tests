@@ -80,7 +80,23 @@ test "a vessel, a day or a number of hauls outside the tables is refused" {
   expect pack(small_tables(), report_of(List.filled(100, haul_of([]))), 340) fails :too_many_hauls
 }
 
-// NOTES.md warns of this. Only the version is sent, and nothing else about the tables.
+test "a revision outside 0 to 99 is refused" {
+  report = Report { ..three_hauls(), revision: each(-1, 100, 256, Int.min_value()) }
+  expect pack(small_tables(), report, 340) fails :revision_out_of_range
+}
+
+test "each message of a correction gives its revision, in 2 bytes that count toward the limit" {
+  report = Report { ..three_hauls(), revision: each(1, 99) }
+  expect pack(small_tables(), report, 14) fails :haul_too_long(LongHaul { position: 2, size: 15 })
+  expect records_of(pack(small_tables(), report, 15)) == [
+    Record { header: report.header(0), hauls: report.hauls[..2] },
+    Record { header: report.header(2), hauls: report.hauls[2..] },
+  ]
+
+  expect pack(small_tables(), Report { ..report, hauls: [] }, 6) fails :header_too_long(7)
+}
+
+// README.md warns of this. Only the version is sent, and nothing else about the tables.
 test "tables that changed without a new version misread a message" {
   next_year = Tables.new(Definition { ..small_definition(), days: Range { min: 366, max: 730 } })
   expect unpack(next_year, pack(small_tables(), three_hauls(), 340)[0]).header.day == 42 + 365

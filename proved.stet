@@ -9,9 +9,9 @@ import ./src/hauls { Haul }
 import ./src/message { Header, unpack }
 import ./src/tables { Definition, Tables }
 
-// Each message of a packed report can be read with no other. It has the report's vessel, day and
-// number of hauls, and says where its own hauls belong. Together they have each haul just once,
-// with the same area, gear, species and weights.
+// Each message of a packed report can be read with no other. It has the report's vessel, day,
+// revision and number of hauls, and says where its own hauls belong. Together they have each haul
+// just once, with the same area, gear, species and weights.
 pub fn report_comes_back(tables: Tables, report: Report, max_size: Int) -> ProofOnly<Bool> {
   claim result
 
@@ -24,13 +24,13 @@ pub fn report_comes_back(tables: Tables, report: Report, max_size: Int) -> Proof
     invariant hauls.size <= sent.hauls.size and hauls == sent.hauls[..hauls.size]
 
     record = unpack(tables, message) catch _ { return proof_only(false) }
-    Report { vessel, day, .. } = report
-    header = Header { vessel, day, haul_count: report.hauls.size, first_haul: hauls.size }
+    Report { vessel, day, revision, .. } = report
+    header = Header { vessel, day, haul_count: report.hauls.size, first_haul: hauls.size, revision }
     if record.header != header { return proof_only(false) }
     hauls.extend(record.hauls)
   }
 
-  proof_only(is_same_report(Report { vessel: report.vessel, day: report.day, hauls }, report))
+  proof_only(is_same_report(Report { ..report, hauls }, report))
 }
 
 // Whether cutting a report at these positions, from its start to its end, gives messages that fit.

@@ -11,7 +11,12 @@ import ./tables { Range, Tables }
 // The one message that has this header and these hauls, whose catches are in order of species.
 pub spec fn message_for(tables: Tables, header: Header, hauls: [Haul]) -> [u8] {
   digits = digits_of_header(tables, header) + digits_of_hauls(tables, hauls)
-  leb128.encoding(Int(tables.version)) + bytes_of(stacked(digits, 1))
+  leb128.encoding(Int(tables.version)) + tag_for(header.revision) + bytes_of(stacked(digits, 1))
+}
+
+// Only a correction has a tag. No message has a revision above 99.
+pub spec fn tag_for(revision: Int) -> [u8] {
+  if 1 <= revision <= 99 { [0, u8(revision)] } else { [] }
 }
 
 pub spec fn digits_of_header(tables: Tables, header: Header) -> [Digit] {

@@ -1,5 +1,8 @@
 // One message, which is the tables' version in LEB128, and then a number, highest byte first.
 //
+// A correction has a tag between the two, which is a zero byte and then its revision. No number
+// begins with a zero, so builds from before there were revisions refuse it as damaged.
+//
 // From the lowest, the number's digits are the vessel, the day, how many hauls the day had, the
 // position of this message's first haul among them, and then its hauls, from the last to the first.
 // The 1 of an empty stack is above those.
@@ -7,12 +10,14 @@
 must only panic explicitly
 
 import leb128
-import ./format { digits_of_hauls, digits_of_haul, digits_of_header, message_for }
+import ./format { digits_of_hauls, digits_of_haul, digits_of_header, message_for, tag_for }
 import ./haul_digits { after_haul, haul_follows_format, pop_haul, starts_with_haul }
 import ./hauls { Haul, is_checked }
 import ./number { Number, has_one_spelling, stacked, stacks_in_turn }
 import ./order { first_repeat }
 import ./tables { Tables }
+
+pub const max_revision = 99
 
 // What every message repeats, so that it needs no other.
 pub data Header {
@@ -22,6 +27,8 @@ pub data Header {
   haul_count: Int,
   // The position in the report of this message's first haul, counting from 0.
   first_haul: Int,
+  // 0 for the day's first report, and higher for each correction.
+  revision: Int,
 }
 
 // What one message says. Each haul's catches are in order of their species' codes.
@@ -47,6 +54,7 @@ export fn Unreadable.describe(self) -> Text { "{self}" }
 pub spec fn is_possible(tables: Tables, header: Header, size: Int) -> Bool {
   tables.vessels.has(header.vessel)
     and tables.days.has(header.day)
+    and 0 <= header.revision <= max_revision
     and 0 <= header.first_haul
     and header.first_haul + size <= header.haul_count <= tables.max_hauls
     and (size > 0 or header.haul_count == 0)
@@ -89,13 +97,19 @@ pub spec fn is_marked(message: [u8], version: u64) -> Bool {
   leb128.end(message, 0) > 0 and leb128.first(message) == version
 }
 
-// The number that follows a message's mark.
-spec fn number_in(message: [u8]) -> Int { big_endian(message[leb128.end(message, 0)..]) }
+// Where a message's number begins, which is after its mark and any tag.
+spec fn number_start(message: [u8]) -> Int {
+  at = leb128.end(message, 0)
+  if message.get(at) == 0 { min(at + 2, message.size) } else { at }
+}
 
-// Whether a message's mark and its number each take as few bytes as they can.
-spec fn is_unpadded(message: [u8], version: u64) -> Bool {
-  mark = leb128.encoding(Int(version))
-  mark.is_prefix_of(message) and message.get(mark.size) != 0
+spec fn number_in(message: [u8]) -> Int { big_endian(message[number_start(message)..]) }
+
+// Whether a message has just this version's mark and this revision's tag before its number, and
+// neither the mark nor the number is padded.
+spec fn opens_with(message: [u8], version: u64, revision: Int) -> Bool {
+  at = number_start(message)
+  message[..at] == leb128.encoding(Int(version)) + tag_for(revision) and message.get(at) != 0
 }
 
 // The position of a message's first haul in its report.
@@ -108,7 +122,7 @@ pub spec fn first_haul_in(tables: Tables, message: [u8]) -> Int {
 pub spec fn says(tables: Tables, message: [u8], header: Header, hauls: [Haul]) -> Bool {
   n = number_in(message)
   is_marked(message, tables.version)
-    and is_unpadded(message, tables.version)
+    and opens_with(message, tables.version, header.revision)
     and is_possible(tables, header, hauls.size)
     and starts_with_header(tables, n, header)
     and holds_hauls(tables, after_header(tables, n), hauls)
@@ -118,7 +132,7 @@ pub spec fn says(tables: Tables, message: [u8], header: Header, hauls: [Haul]) -
 pub fn seal(tables: Tables, header: Header, body: Number) -> List<u8> {
   proved require is_possible(tables, header, min(header.haul_count, 1))
 
-  claim is_marked(result, tables.version) and is_unpadded(result, tables.version)
+  claim is_marked(result, tables.version) and opens_with(result, tables.version, header.revision)
   spec n = number_in(result)
   claim starts_with_header(tables, n, header) and after_header(tables, n) == body.value()
 
@@ -129,6 +143,7 @@ pub fn seal(tables: Tables, header: Header, body: Number) -> List<u8> {
   number.push(header.vessel - tables.vessels.min, tables.vessels.radix())
 
   var message = mark_of(tables.version)
+  if header.revision > 0 { message.extend([0, u8(header.revision)]) }
   message.extend(number.bytes())
   message
 }
@@ -171,18 +186,33 @@ export fn unpack(tables: Tables, message: [u8]) -> Record fails Unreadable {
   version = leb128.read(message, edit at) else fail :damaged
   if version != tables.version { fail :other_version(version) }
 
+  revision = read_revision(message, edit at) else fail :damaged
+
   // `seal` never pads a mark or a number, so padding shows that the bytes were changed on the way.
   if not message.starts_with(mark_of(version)) or message.get(at) == 0 { fail :damaged }
 
   var number = Number.from_bytes(message[at..])
-  header = pop_header(tables, edit number)
+  header = pop_header(tables, edit number, revision)
   hauls = read_hauls(tables, number, header.haul_count - header.first_haul) else fail :damaged
   if hauls.is_empty() and header.haul_count > 0 { fail :damaged }
   proof follows_format(tables, message, header, hauls)
   Record { header, hauls }
 }
 
-fn pop_header(tables: Tables, edit number: Number) -> Header {
+// Moves past the tag at `at`, if there is one. Returns none if it names no correction. That
+// includes a tag of 0, since a first report would then have two spellings.
+fn read_revision(message: [u8], edit at: Int) -> Int? {
+  if message.get(at) != 0 { return 0 }
+  revision = try message.get(at + 1)
+  if not (1 <= revision <= max_revision) { return none }
+  at += 2
+  Int(revision)
+}
+
+fn pop_header(tables: Tables, edit number: Number, revision: Int) -> Header {
+  proved require 0 <= revision <= max_revision
+
+  claim result.revision == revision
   claim starts_with_header(tables, (old number).value(), result)
   claim number.value() == after_header(tables, (old number).value())
   claim is_possible(tables, result, min(result.haul_count, 1))
@@ -191,7 +221,7 @@ fn pop_header(tables: Tables, edit number: Number) -> Header {
   day = number.pop(tables.days.radix()) + tables.days.min
   haul_count = number.pop(Int(tables.max_hauls) + 1)
   first_haul = number.pop(max(haul_count, 1))
-  Header { vessel, day, haul_count, first_haul }
+  Header { vessel, day, haul_count, first_haul, revision }
 }
 
 // Returns none unless the body is a whole number of hauls, and at most `most` of them.
@@ -247,7 +277,7 @@ pub proof fn follows_format(tables: Tables, message: [u8], header: Header, hauls
   header_follows_format(tables, n, header)
   body_follows_format(tables, after_header(tables, n), hauls)
   stacks_in_turn(digits_of_header(tables, header), digits_of_hauls(tables, hauls), 1)
-  has_one_spelling(message[leb128.end(message, 0)..])
+  has_one_spelling(message[number_start(message)..])
 }
 
 proof fn header_follows_format(tables: Tables, n: Int, header: Header) {

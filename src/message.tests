@@ -2,7 +2,7 @@ import ./haul_digits { push_haul }
 import ./samples { cod, halibut, haul_of, small_definition, small_tables }
 import ./tables { Definition }
 
-const header = Header { vessel: 1277, day: 42, haul_count: 5, first_haul: 3 }
+const header = Header { vessel: 1277, day: 42, haul_count: 5, first_haul: 3, revision: 0 }
 
 fn message_of(tables: Tables, top: Header, hauls: [Haul]) -> List<u8> {
   var body = Number.new()
@@ -23,11 +23,28 @@ test "a message is read back" {
     == Record { header, hauls: two_hauls() }
 }
 
+test "a correction has a zero and its revision before the same number, and is read back" {
+  revision = each(1..=99)
+  corrected = Header { ..header, revision }
+  number = message_of(small_tables(), header, two_hauls())[1..]
+  message = message_of(small_tables(), corrected, two_hauls())
+  expect message == concat([[7, 0, u8(revision)], number])
+  expect unpack(small_tables(), message) == Record { header: corrected, hauls: two_hauls() }
+}
+
+test "a tag that names no correction, or is repeated, or has padding after it, is damaged" {
+  number = message_of(small_tables(), header, two_hauls())[1..]
+  opening: List<u8> =
+    each([7, 0, 0], [7, 0, 100], [7, 0, 255], [7, 0, 1, 0], [7, 0, 1, 0, 1], [0x87, 0, 0, 1])
+  expect unpack(small_tables(), opening + number) fails :damaged
+  expect unpack(small_tables(), [7, 0, 1]) fails :damaged
+}
+
 test "a message for another version is refused, even if the tables are otherwise the same" {
   // 135 and 263 have the same lowest seven bits as 7.
   version = each(u64(0), 6, 8, 135, 263, u64.max_value())
   other = Tables.new(Definition { ..small_definition(), version })
-  message = message_of(other, header, two_hauls())
+  message = message_of(other, Header { ..header, revision: each(0, 1) }, two_hauls())
   expect unpack(other, message) succeeds
   expect unpack(small_tables(), message) fails problem and problem == :other_version(version)
 }

@@ -85,12 +85,14 @@ fn plain_spelling(definition: Definition, header: Header, hauls: [Haul]) -> List
     version /= 128
   }
 
-  mark + [u8(version)] + plain_bytes(digits)
+  mark.push(u8(version))
+  if header.revision != 0 { mark.extend([0, u8(header.revision)]) }
+  mark + plain_bytes(digits)
 }
 
 fn plain_message(definition: Definition, report: Report, first: Int, end: Int) -> List<u8> {
-  Report { vessel, day, .. } = report
-  header = Header { vessel, day, haul_count: report.hauls.size, first_haul: first }
+  Report { vessel, day, revision, .. } = report
+  header = Header { vessel, day, haul_count: report.hauls.size, first_haul: first, revision }
   plain_spelling(definition, header, report.hauls[first..end])
 }
 
@@ -157,6 +159,7 @@ fn random_report(edit rng: Rng, definition: Definition) -> Report {
     vessel: random_in(edit rng, definition.vessels),
     day: random_in(edit rng, definition.days),
     hauls: List.filled_by(rng.below(7), _ => random_haul(edit rng, definition)),
+    revision: pick(edit rng, [0, 0, 0, 1, 50, 99]),
   }
 }
 
@@ -178,8 +181,9 @@ test "whatever is read from random bytes is a report that the tables allow" (see
   var rng = random.new(seed)
   definition = Definition { ..random_definition(edit rng, 1), max_hauls: 2 }
   tables = Tables.new(definition)
+  opening: List<u8> = each([1], [1, 0])
   for size in 0..40 {
-    message = concat([[1], List.filled_by(size, _ => u8(rng.below(256)))])
+    message = concat([opening, List.filled_by(size, _ => u8(rng.below(256)))])
     record = unpack(tables, message) catch _ { continue }
     expect message == plain_spelling(definition, record.header, record.hauls)
 
@@ -203,7 +207,8 @@ test "in tiny tables, the byte strings that are read are the possible records, o
   // The largest number is below 2^16, and those below 2^8 are tried with and without padding.
   tables = Tables.new(definition)
   var read_count = 0
-  marks: List<List<u8>> = [[1], [0x81, 0]]
+  tag: List<u8> = each([], [0, 99])
+  marks: List<List<u8>> = [concat([[1], tag]), concat([[0x81, 0], tag])]
   for mark in marks {
     for n in 0..1 << 16 {
       var numbers: List<List<u8>> = [u16(n).be_bytes()]
