@@ -124,8 +124,29 @@ check 0 "$(echo "$last" | sed s/1277/1278/)" 'sed "1d; s/9c$/9d/" sent | ./offic
 check 0 'vessel 2300, day 21146, haul 18 of 29: 317 7' \
   './boat 1277 20837 30 < /dev/null | sed "s/$/0000/" | ./office'
 
-# NOTES.md warns of these. The sample office prints a repeated message again, and a correction whose
-# first message is lost looks like a repeat, so the day seems complete with the old weight.
+# And of these. The sample office prints a repeated message again, and a report that's changed with
+# no new revision looks like a repeat if the changed message is lost.
 check 0 "$last
 $last" 'sed "1d; 2p" sent | ./office'
 check 0 "$(sed 1d sent)" 'sed s/1:4210/1:421/ day.txt | ./boat 1277 20825 30 | sed 1d'
+
+# A correction gives its revision in each message. Its bytes must never change either.
+sed s/1:3890/1:3980/ day.txt > corrected.txt
+A1=0100013d43b06bb0cbd76ca4cc1d623420b91189e1eeb4
+B1=0100012dff47c41568c75415953367075a620a778ad3ab9c
+check 0 "$A1
+$B1" './boat 1277 20825 30 --revision 1 < corrected.txt'
+check 0 'vessel 1277, day 20825, revision 1, haul 4 of 4: 573 6 1:12040 2:310 3:2200 5:7350 6:95 8:41 9:160' \
+  "echo $B1 | ./office"
+check 0 'vessel 1277, day 20825, revision 99, no hauls' \
+  './boat 1277 20825 30 --revision 99 < /dev/null | ./office'
+check 0 "$(cat sent)" './boat 1277 20825 30 --revision 0 < day.txt'
+for revision in 100 -1 4294967297; do
+  check 1 "boat: the revision isn't from 0 to 99" "./boat 1277 20825 30 --revision $revision < day.txt"
+done
+check 2 "boat: can't read this as a whole number: one" './boat 1277 20825 30 --revision one < day.txt'
+
+usage='boat: usage: boat VESSEL DAY MAX_BYTES [--revision N] < HAULS'
+for rest in '' '30 --revision' '30 --revision 1 --revision 2' '30 --other 1'; do
+  check 2 "$usage" "./boat 1277 20825 $rest < day.txt"
+done

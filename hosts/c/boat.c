@@ -8,6 +8,7 @@
 #include "tables.h"
 
 static const char blanks[] = " \t\r\n";
+static const char usage[] = "usage: boat VESSEL DAY MAX_BYTES [--revision N] < HAULS";
 
 static void give_up(const char *why, const char *word) {
   fprintf(stderr, "boat: %s%s\n", why, word);
@@ -66,10 +67,29 @@ static void send_message(catchpack_U8List message) {
   putchar('\n');
 }
 
+// What follows each option's name, or NULL if it wasn't given.
+typedef struct {
+  char *revision;
+} Options;
+
+static Options read_options(int argc, char **argv) {
+  if (argc < 4 || argc % 2) give_up(usage, "");
+  Options options = {0};
+  for (int i = 4; i < argc; i += 2) {
+    if (!strcmp(argv[i], "--revision") && !options.revision) {
+      options.revision = argv[i + 1];
+    } else {
+      give_up(usage, "");
+    }
+  }
+  return options;
+}
+
 int main(int argc, char **argv) {
-  if (argc != 4) give_up("usage: boat VESSEL DAY MAX_BYTES < HAULS", "");
+  Options options = read_options(argc, argv);
   catchpack_Report report = {.vessel = parse_number(argv[1]), .day = parse_number(argv[2])};
   int64_t max_size = parse_number(argv[3]);
+  if (options.revision) report.revision = parse_number(options.revision);
   report.hauls = read_hauls();
 
   catchpack_Tables tables = load_tables();

@@ -20,21 +20,30 @@ static bool from_hex(char *line, size_t size) {
   return true;
 }
 
+// Prints a haul and its place in the report, and ends the line.
+static void print_haul(int64_t position, int64_t haul_count, catchpack_Haul haul) {
+  printf("haul %" PRId64 " of %" PRId64 ": %" PRId64 " %" PRId64, position + 1, haul_count, haul.area, haul.gear);
+  for (size_t k = 0; k < haul.catches.size; k++) {
+    printf(" %" PRId64 ":%" PRId64, haul.catches.data[k].species, haul.catches.data[k].kg);
+  }
+  putchar('\n');
+}
+
+static void print_header(catchpack_Header header) {
+  printf("vessel %" PRId64 ", day %" PRId64 ", ", header.vessel, header.day);
+  if (header.revision > 0) printf("revision %" PRId64 ", ", header.revision);
+}
+
 static void print_record(const catchpack_Record *record) {
   catchpack_Header header = record->header;
   if (header.haul_count == 0) {
-    printf("vessel %" PRId64 ", day %" PRId64 ", no hauls\n", header.vessel, header.day);
+    print_header(header);
+    puts("no hauls");
   }
 
   for (size_t i = 0; i < record->hauls.size; i++) {
-    catchpack_Haul haul = record->hauls.data[i];
-    printf("vessel %" PRId64 ", day %" PRId64 ", haul %" PRId64 " of %" PRId64 ": %" PRId64 " %" PRId64,
-           header.vessel, header.day, header.first_haul + (int64_t)i + 1, header.haul_count,
-           haul.area, haul.gear);
-    for (size_t k = 0; k < haul.catches.size; k++) {
-      printf(" %" PRId64 ":%" PRId64, haul.catches.data[k].species, haul.catches.data[k].kg);
-    }
-    putchar('\n');
+    print_header(header);
+    print_haul(header.first_haul + (int64_t)i, header.haul_count, record->hauls.data[i]);
   }
 }
 

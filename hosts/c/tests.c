@@ -75,6 +75,7 @@ static void expect_round_trip(const catchpack_Tables *tables, catchpack_Report r
 
     catchpack_Header header = read.ok.header;
     EXPECT(header.vessel == report.vessel && header.day == report.day);
+    EXPECT(header.revision == report.revision);
     EXPECT((size_t)header.haul_count == report.hauls.size);
     EXPECT((size_t)header.first_haul + read.ok.hauls.size == end);
     end = (size_t)header.first_haul;
@@ -101,7 +102,8 @@ static void *send_random_days(void *boat) {
   uint64_t seed = ((Boat *)boat)->seed;
   for (size_t haul_count = 0; haul_count <= sample_definition.max_hauls; haul_count++) {
     catchpack_Report report = random_report(&seed, &sample_definition, haul_count, below(&seed, 101));
-    expect_round_trip(tables, report, 50 + (int64_t)below(&seed, 291));
+    if (haul_count % 2) report.revision = (int64_t)haul_count;
+    expect_round_trip(tables, report, 50 + (int64_t)below(&seed, 291) + (report.revision ? 2 : 0));
   }
   return NULL;
 }
