@@ -33,6 +33,8 @@ pub type Refusal =
   // The report has no hauls, and its one message would take this many bytes.
   | header_too_long(Size)
   | revision_out_of_range
+  // This position was asked for, and the report has no haul there.
+  | no_such_haul(Int)
 
 Refusal is Shown {
   fn text(self) -> Text {
@@ -44,6 +46,7 @@ Refusal is Shown {
       :haul_too_long(haul) => "haul {haul.position + 1} needs a message of {haul.size} bytes"
       :header_too_long(size) => "a report with no hauls needs a message of {size} bytes"
       :revision_out_of_range => "the revision isn't from 0 to {max_revision}"
+      :no_such_haul(position) => "the report has no haul {i128(position) + 1}"
     }
   }
 }
@@ -89,11 +92,68 @@ export fn pack(tables: Tables, report: Report, max_size: Int) -> List<List<u8>> 
     invariant carries(tables, messages, sorted, first)
     invariant are_full(tables, messages, sorted, first, max_size)
 
-    (message, end) = fill_message(tables, sorted, first, max_size)
+    (message, end) = fill_message(tables, sorted, first, sorted.hauls.size, max_size)
     messages.push(message)
     if end == sorted.hauls.size { return messages }
     first = end
   }
+}
+
+// Packs just the hauls at these positions, to send them again. Positions count from 0, may come in
+// any order, and count once if they're repeated. The whole report is checked, but only those hauls
+// have to fit. The caller owns the messages.
+export fn pack_only(
+  tables: Tables,
+  report: Report,
+  max_size: Int,
+  positions: [Int],
+) -> List<List<u8>> fails Refusal {
+  claim never panics
+  claim terminates
+
+  sorted = checked_report(tables, report)
+  is_asked = mark_positions(positions, sorted.hauls.size)
+
+  // `stop` is the end of the latest run of neighbours that were asked for.
+  var messages = List<List<u8>>(), first: Size = 0, stop: Size = 0
+  while first < is_asked.size {
+    decreases is_asked.size - first
+
+    if not is_asked[first] {
+      first += 1
+      continue
+    }
+
+    if stop <= first { stop = end_of_run(is_asked, first) }
+    (message, end) = fill_message(tables, sorted, first, stop, max_size)
+    messages.push(message)
+    first = end
+  }
+
+  messages
+}
+
+// Returns whether each of a report's hauls is among the positions.
+fn mark_positions(positions: [Int], haul_count: Size) -> List<Bool> fails Refusal {
+  var is_asked = List.filled(haul_count, false)
+  for position in positions {
+    if not (0 <= position < haul_count) { fail :no_such_haul(position) }
+    is_asked[position] = true
+  }
+
+  is_asked
+}
+
+// Returns the first position from `first` on that wasn't asked for.
+fn end_of_run(is_asked: [Bool], first: Size) -> Size {
+  var end = first
+  while end < is_asked.size and is_asked[end] {
+    decreases is_asked.size - end
+
+    end += 1
+  }
+
+  end
 }
 
 // Returns the report with each haul's catches sorted by species, if the tables allow it.
@@ -119,23 +179,31 @@ pub fn checked_report(tables: Tables, report: Report) -> Report fails Refusal {
   Report { vessel: report.vessel, day: report.day, hauls, revision: report.revision }
 }
 
-// Returns a message with as many hauls as fit, from `first` on, and the position after its last.
-fn fill_message(tables: Tables, report: Report, first: Size, max_size: Int) -> (List<u8>, Size)
-    fails Refusal {
-  proved require is_checked_report(tables, report) and first < max(report.hauls.size, 1)
+// Returns a message with as many as fit of the hauls from `first` up to `stop`, and the position
+// after its last.
+fn fill_message(
+  tables: Tables,
+  report: Report,
+  first: Size,
+  stop: Size,
+  max_size: Int,
+) -> (List<u8>, Size) fails Refusal {
+  proved require is_checked_report(tables, report) and stop <= report.hauls.size
+  proved require first < stop or (first == 0 and report.hauls.size == 0)
 
   claim if fails problem { lacks_room(tables, report, max_size, problem) }
   claim if succeeds {
     result.0.size <= max_size
       and first_haul_in(tables, result.0) == first
       and is_excerpt(tables, result.0, report, first, result.1)
-      and is_full(tables, report, first, result.1, max_size)
+      and result.1 <= stop
+      and (result.1 == stop or is_full(tables, report, first, result.1, max_size))
   }
 
   header = report.header(first)
   var body = Number.new(), message = seal(tables, header, body), end = first
-  while end < report.hauls.size {
-    decreases report.hauls.size - end
+  while end < stop {
+    decreases stop - end
     invariant holds_hauls(tables, body.value(), report.hauls[first..end])
     invariant if end > first { message.size <= max_size }
 
@@ -186,7 +254,7 @@ pub spec fn breaks_rule(tables: Tables, report: Report, refusal: Refusal) -> Boo
     :too_many_hauls => report.hauls.size > tables.max_hauls
     :bad_haul(BadHaul { position, problem }) =>
       position < report.hauls.size and has_problem(tables, report.hauls[position], problem)
-    :haul_too_long(_) | :header_too_long(_) => false
+    :haul_too_long(_) | :header_too_long(_) | :no_such_haul(_) => false
   }
 }
 

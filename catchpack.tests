@@ -96,6 +96,49 @@ test "each message of a correction gives its revision, in 2 bytes that count tow
   expect pack(small_tables(), Report { ..report, hauls: [] }, 6) fails :header_too_long(7)
 }
 
+test "hauls that are sent again go once each and in order, and only neighbours share a message" {
+  report = Report { ..report_of(List.filled(5, full_haul())), revision: each(0, 7) }
+  expect records_of(pack_only(small_tables(), report, 340, [4, 1, 0, 4, 1])) == [
+    Record { header: report.header(0), hauls: report.hauls[..2] },
+    Record { header: report.header(4), hauls: report.hauls[4..] },
+  ]
+}
+
+test "asking for every haul gives the messages of the whole report" {
+  max_size = each(13..25)
+  expect pack_only(small_tables(), three_hauls(), max_size, [2, 1, 0])
+    == pack(small_tables(), three_hauls(), max_size)
+}
+
+test "asking for no hauls gives no messages, even on a day with none" {
+  expect pack_only(small_tables(), each(three_hauls(), report_of([])), each(340, 0), []) == []
+}
+
+test "a position that the report lacks is refused" {
+  position = each(-1, 3, Int.min_value(), Int.max_value())
+  expect pack_only(small_tables(), three_hauls(), 340, [0, position]) fails problem
+    and problem == :no_such_haul(position)
+
+  expect pack_only(small_tables(), report_of([]), 340, [0]) fails :no_such_haul(0)
+  expect Refusal.no_such_haul(Int.max_value()).describe()
+    == "the report has no haul 9223372036854775808"
+}
+
+test "only the hauls that were asked for have to fit, but all are checked" {
+  expect pack_only(small_tables(), three_hauls(), 12, [0, 1]) succeeds
+  expect pack_only(small_tables(), three_hauls(), 12, [0, 2]) fails :haul_too_long(LongHaul {
+    position: 2,
+    size: 13,
+  })
+
+  report = report_of([full_haul(), haul_of([(halibut, 110)])])
+  positions: List<Int> = each([], [0])
+  expect pack_only(small_tables(), report, 340, positions) fails :bad_haul(BadHaul {
+    position: 1,
+    ..,
+  })
+}
+
 // README.md warns of this. Only the version is sent, and nothing else about the tables.
 test "tables that changed without a new version misread a message" {
   next_year = Tables.new(Definition { ..small_definition(), days: Range { min: 366, max: 730 } })

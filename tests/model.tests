@@ -2,7 +2,7 @@
 // tie both to src/format.stet. This shares nothing with that file, so it catches a change to both.
 
 import random { Rng }
-import /catchpack { Report, pack }
+import /catchpack { Report, pack, pack_only }
 import /src/hauls { Catch, Haul }
 import /src/message { Header, unpack }
 import /src/tables { Definition, Range, Species, Tables }
@@ -114,6 +114,31 @@ fn plain_pack(definition: Definition, report: Report, max_size: Int) -> List<Lis
   messages
 }
 
+// Returns none if one of these hauls can't be sent in a message of this size.
+fn plain_pack_only(
+  definition: Definition,
+  report: Report,
+  max_size: Int,
+  positions: [Int],
+) -> List<List<u8>>? {
+  var messages = List<List<u8>>(), first = 0
+  for position in 0..report.hauls.size {
+    if not positions.has(position) { continue }
+    if positions.has(position - 1)
+        and plain_message(definition, report, first, position + 1).size <= max_size {
+      _ = messages.pop()
+    } else {
+      first = position
+    }
+
+    message = plain_message(definition, report, first, position + 1)
+    if message.size > max_size { return none }
+    messages.push(message)
+  }
+
+  messages
+}
+
 fn pick(edit rng: Rng, choices: [Int]) -> Int { choices[rng.below(choices.size)] }
 
 fn random_range(edit rng: Rng) -> Range {
@@ -174,6 +199,23 @@ test "pack gives the plain packer's bytes, and refuses when it does" (seed: Int,
     expect pack(tables, report, max_size) == messages
   } else {
     expect pack(tables, report, max_size) fails :haul_too_long(_) | :header_too_long(_)
+  }
+}
+
+test "pack_only gives the plain packer's bytes, and refuses when it does" (seed: Int) {
+  var rng = random.new(seed)
+  definition = random_definition(edit rng, 1)
+  report = random_report(edit rng, definition)
+  max_size = rng.below(150)
+  count = report.hauls.size
+  positions = List.filled_by(rng.below(2 * count + 1), _ => rng.below(count))
+  tables = Tables.new(definition)
+
+  if plain_pack_only(definition, report, max_size, positions) is some(messages) {
+    expect pack_only(tables, report, max_size, positions) == messages
+  } else {
+    expect pack_only(tables, report, max_size, positions) fails :haul_too_long(haul)
+      and positions.has(haul.position)
   }
 }
 
