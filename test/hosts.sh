@@ -146,7 +146,34 @@ for revision in 100 -1 4294967297; do
 done
 check 2 "boat: can't read this as a whole number: one" './boat 1277 20825 30 --revision one < day.txt'
 
-usage='boat: usage: boat VESSEL DAY MAX_BYTES [--revision N] < HAULS'
-for rest in '' '30 --revision' '30 --revision 1 --revision 2' '30 --other 1'; do
+usage='boat: usage: boat VESSEL DAY MAX_BYTES [--revision N] [--only LIST] < HAULS'
+for rest in '' '30 --revision' '30 --revision 1 --revision 2' '30 --other 1' '30 --only' \
+  '30 --only 1 --only 2'; do
   check 2 "$usage" "./boat 1277 20825 $rest < day.txt"
+done
+
+# The boat sends just the hauls that it's asked for, and only those have to fit.
+A=$(sed -n 1p sent)
+B=$(sed -n 2p sent)
+W=$(./boat 1277 20825 340 < day.txt)
+check 1 'boat: haul 4 needs a message of 22 bytes' './boat 1277 20825 20 --only 4 < day.txt'
+check 0 0109d1be726f842d494c350c './boat 1277 20825 20 --only 2 < day.txt'
+check 0 "$A" './boat 1277 20825 30 --only 3,1-2,2 < day.txt'
+check 0 "0107c7945ef1e0fee9397f81ad1d823e3e7871d4
+$B" './boat 1277 20825 340 --only 4,1,2 < day.txt'
+check 0 "$W" './boat 1277 20825 340 --only 1-4 < day.txt'
+check 0 '' './boat 1277 20825 340 --only "" < day.txt'
+check 0 "$A1" './boat 1277 20825 30 --revision 1 --only 1-3 < corrected.txt'
+check 0 "$A1" './boat 1277 20825 30 --only 1-3 --revision 1 < corrected.txt'
+
+for list in 2,5 1-9223372036854775807; do
+  check 1 'boat: the report has no haul 5' "./boat 1277 20825 340 --only $list < day.txt"
+done
+check 1 'boat: the report has no haul 0' './boat 1277 20825 340 --only 0-2 < day.txt'
+check 1 'boat: haul 1: 501 kg is out of range for species 21' \
+  'sed s/21:38/21:501/ day.txt | ./boat 1277 20825 340 --only 2'
+check 2 'boat: this run goes backward, to 2' './boat 1277 20825 340 --only 3-2 < day.txt'
+check 2 "boat: can't read this as a whole number: 2-3" './boat 1277 20825 340 --only 1-2-3 < day.txt'
+for list in 1, ,1 1,,2 1- -1; do
+  check 2 "boat: can't read this as a whole number: " "./boat 1277 20825 340 --only $list < day.txt"
 done

@@ -8,7 +8,7 @@
 #include "tables.h"
 
 static const char blanks[] = " \t\r\n";
-static const char usage[] = "usage: boat VESSEL DAY MAX_BYTES [--revision N] < HAULS";
+static const char usage[] = "usage: boat VESSEL DAY MAX_BYTES [--revision N] [--only LIST] < HAULS";
 
 static void give_up(const char *why, const char *word) {
   fprintf(stderr, "boat: %s%s\n", why, word);
@@ -62,6 +62,33 @@ static catchpack_HaulList read_hauls(void) {
   return hauls;
 }
 
+// Turns a list such as `1,3-4` into positions, which count from 0. A run stops at the first haul that
+// the report lacks, which is enough for the library to refuse it.
+static catchpack_IntList parse_positions(char *list, size_t haul_count) {
+  catchpack_IntList positions = {0};
+  if (!*list) return positions;
+  for (char *run; (run = strsep(&list, ","));) {
+    int64_t first = parse_number(strsep(&run, "-"));
+    int64_t last = run ? parse_number(run) : first;
+    if (last < first) give_up("this run goes backward, to ", run);
+    for (int64_t haul = first; haul <= last; haul++) {
+      positions.data = resized(positions.data, positions.size + 1, sizeof *positions.data);
+      positions.data[positions.size++] = haul - 1;
+      if (haul > (int64_t)haul_count) break;
+    }
+  }
+  return positions;
+}
+
+static catchpack_U8ListListOrRefusal pack_listed(const catchpack_Tables *tables, const catchpack_Report *report,
+                                                 int64_t max_size, char *list) {
+  catchpack_IntList positions = parse_positions(list, report->hauls.size);
+  catchpack_IntSlice asked = {.data = positions.data, .size = positions.size};
+  catchpack_U8ListListOrRefusal packed = catchpack_pack_only(tables, report, max_size, asked);
+  free(positions.data);
+  return packed;
+}
+
 static void send_message(catchpack_U8List message) {
   for (size_t i = 0; i < message.size; i++) printf("%02x", message.data[i]);
   putchar('\n');
@@ -69,7 +96,7 @@ static void send_message(catchpack_U8List message) {
 
 // What follows each option's name, or NULL if it wasn't given.
 typedef struct {
-  char *revision;
+  char *revision, *only;
 } Options;
 
 static Options read_options(int argc, char **argv) {
@@ -78,6 +105,8 @@ static Options read_options(int argc, char **argv) {
   for (int i = 4; i < argc; i += 2) {
     if (!strcmp(argv[i], "--revision") && !options.revision) {
       options.revision = argv[i + 1];
+    } else if (!strcmp(argv[i], "--only") && !options.only) {
+      options.only = argv[i + 1];
     } else {
       give_up(usage, "");
     }
@@ -93,7 +122,8 @@ int main(int argc, char **argv) {
   report.hauls = read_hauls();
 
   catchpack_Tables tables = load_tables();
-  catchpack_U8ListListOrRefusal packed = catchpack_pack(&tables, &report, max_size);
+  catchpack_U8ListListOrRefusal packed = options.only ? pack_listed(&tables, &report, max_size, options.only)
+                                                      : catchpack_pack(&tables, &report, max_size);
   bool is_packed = packed.kind == catchpack_U8ListListOrRefusal_ok;
   if (is_packed) {
     for (size_t i = 0; i < packed.ok.size; i++) send_message(packed.ok.data[i]);
