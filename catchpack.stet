@@ -1,7 +1,8 @@
 // Packs a fishing boat's daily report into satellite messages, and reads them back.
 //
 // Both ends make a `Tables` from the same definition. The boat calls `pack`, and sends each
-// message. The office calls `unpack` on each one that arrives, in any order.
+// message, and `pack_only` to send some hauls again. The office calls `unpack` to read one message,
+// and `gather` to put each boat's day together from a pile of them.
 
 must only panic explicitly
 
@@ -12,6 +13,7 @@ import ./src/message {
   Header, first_haul_in, follows_format, holds_hauls, max_revision, says, seal,
 }
 import ./src/number { Number }
+import ./src/pile  // It exports `gather`.
 import ./src/tables { Tables }
 
 // One boat's hauls on one day. A haul's catches may be in any order. The first report is revision
