@@ -177,3 +177,66 @@ check 2 "boat: can't read this as a whole number: 2-3" './boat 1277 20825 340 --
 for list in 1, ,1 1,,2 1- -1; do
   check 2 "boat: can't read this as a whole number: " "./boat 1277 20825 340 --only $list < day.txt"
 done
+
+# days OUTPUT MESSAGES...: the office has to give that for the pile, and for it backward and twice over.
+days() {
+  entries=$1
+  shift
+  check 0 "$entries" "printf '%s\\n' $* | ./office --days"
+  check 0 "$entries" "printf '%s\\n' $* $* | sed '1!G;h;\$!d' | ./office --days"
+}
+
+day='vessel 1277, day 20825'
+haul_1='  haul 1 of 4: 522 6 1:4210 2:960 21:38'
+haul_2='  haul 2 of 4: 522 6 1:3890 2:1475'
+haul_3='  haul 3 of 4: 523 6'
+haul_4='  haul 4 of 4: 573 6 1:12040 2:310 3:2200 5:7350 6:95 8:41 9:160'
+whole_day="$day, revision 0: complete
+$haul_1
+$haul_2
+$haul_3
+$haul_4
+  total: 1:20140 2:2745 3:2200 5:7350 6:95 8:41 9:160 21:38"
+corrected_day=$(echo "$whole_day" | sed 's/revision 0/revision 1/; s/1:3890/1:3980/; s/1:20140/1:20230/')
+
+# With their reverses, these are all the orders of B, A, B and W.
+for pile in "$B $A $B $W" "$A $B $B $W" "$B $B $A $W" "$B $B $W $A" "$A $B $W $B" "$B $A $W $B"; do
+  days "$whole_day" $pile
+done
+
+days "$day, revision 0: missing 1,3-4
+$haul_2" 0109d1be726f842d494c350c
+days "$whole_day" 0109d1be726f842d494c350c $(./boat 1277 20825 30 --only 1,3-4 < day.txt)
+
+# Only the highest revision counts.
+days "$day, revision 1: missing 1-3
+$haul_4" "$A" "$B1" "$B"
+days "$corrected_day" "$A" "$B1" "$B" "$A1"
+days "$day, revision 99: complete
+  total:" "$A" "$B" "$(./boat 1277 20825 30 --revision 99 < /dev/null)" "$A1" "$B1"
+
+# A changed haul or number of hauls with no new revision is a conflict, which a correction settles.
+X=013d43b06bb0cbd76ca4cc1d623420b91189e1eeb4
+for pile in "$A $B $X" "$A 016ce74fb4"; do
+  days "$day, revision 0: in conflict" $pile
+  days "$corrected_day" $pile "$A1" "$B1"
+done
+
+# README.md warns that it goes unnoticed if no two messages that arrive disagree.
+days "$(echo "$corrected_day" | sed 's/revision 1/revision 0/')" "$X" "$B"
+
+# Unreadable lines are reported by their numbers, and affect no day.
+check 1 "office: line 2: the message needs version 2 of the tables
+office: line 3: the message is damaged
+vessel 99, day 20826, revision 0: complete
+  total:
+$day, revision 0: missing 4
+$haul_1
+$haul_2
+$haul_3" "printf '%s\n' $A 02${B#01} 01 016ce77229 | ./office --days"
+check 1 "office: line 2: the message is damaged
+office: line 4: this isn't hex
+$whole_day" "printf '%s\n' '' 01 $A xy $B | ./office --days"
+check 0 '' './office --days < /dev/null'
+check 2 "office: can't write the days: Bad file descriptor" './office --days < sent 1< /dev/null'
+check 2 'office: usage: office [--days] < MESSAGES' './office --day < sent'

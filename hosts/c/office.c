@@ -1,5 +1,6 @@
 // The program ashore. It reads messages in hex, one on each line and in any order, and prints their
-// hauls. A message that it can't read is reported, and doesn't stop the others.
+// hauls. With --days, it instead prints each boat's day when its input ends. A message that it can't
+// read is reported, and doesn't stop the others.
 #include <ctype.h>
 #include <errno.h>
 #include <inttypes.h>
@@ -47,8 +48,86 @@ static void print_record(const catchpack_Record *record) {
   }
 }
 
-// Returns whether the line was a message that could be read.
-static bool receive(const catchpack_Tables *tables, const char *where, char *line, size_t size) {
+static void print_complete(catchpack_CompleteDay day) {
+  puts("complete");
+  for (size_t i = 0; i < day.hauls.size; i++) {
+    printf("  ");
+    print_haul((int64_t)i, (int64_t)day.hauls.size, day.hauls.data[i]);
+  }
+
+  printf("  total:");
+  for (size_t i = 0; i < day.totals.size; i++) {
+    printf(" %" PRId64 ":%" PRIu64, day.totals.data[i].species, day.totals.data[i].kg);
+  }
+  putchar('\n');
+}
+
+// The missing hauls are spelled as the boat's --only takes them.
+static void print_incomplete(catchpack_IncompleteDay day) {
+  for (size_t i = 0; i < day.missing.size; i++) {
+    catchpack_Run run = day.missing.data[i];
+    printf("%s%" PRId64, i ? "," : "missing ", run.first + 1);
+    if (run.last > run.first) printf("-%" PRId64, run.last + 1);
+  }
+  putchar('\n');
+
+  for (size_t i = 0; i < day.arrived.size; i++) {
+    printf("  ");
+    print_haul(day.arrived.data[i].position, day.haul_count, day.arrived.data[i].haul);
+  }
+}
+
+static void print_entry(const catchpack_Entry *entry) {
+  printf("vessel %" PRId64 ", day %" PRId64 ", revision %" PRId64 ": ", entry->vessel, entry->day, entry->revision);
+  switch (entry->status.kind) {
+    case catchpack_Status_complete: print_complete(entry->status.complete); break;
+    case catchpack_Status_incomplete: print_incomplete(entry->status.incomplete); break;
+    case catchpack_Status_in_conflict: puts("in conflict"); break;
+  }
+}
+
+// The messages that are kept for --days.
+typedef struct {
+  catchpack_U8List *messages;
+  size_t size, room;
+} Pile;
+
+static void *resized(void *block, size_t size) {
+  block = realloc(block, size);
+  if (!block) {
+    perror("office");
+    exit(2);
+  }
+  return block;
+}
+
+static void keep(Pile *pile, catchpack_Bytes message) {
+  if (pile->size == pile->room) {
+    pile->room = 2 * pile->room + 1;
+    pile->messages = resized(pile->messages, pile->room * sizeof *pile->messages);
+  }
+  uint8_t *bytes = memcpy(resized(NULL, message.size), message.data, message.size);
+  pile->messages[pile->size++] = (catchpack_U8List){.data = bytes, .size = message.size};
+}
+
+// Prints the pile's entries, and frees it. Its messages have all been read once, so none is unreadable.
+static void print_days(const catchpack_Tables *tables, Pile *pile) {
+  catchpack_Gathered gathered =
+      catchpack_gather(tables, (catchpack_U8ListSlice){.data = pile->messages, .size = pile->size});
+  for (size_t i = 0; i < gathered.entries.size; i++) print_entry(&gathered.entries.data[i]);
+  if (fflush(stdout) || ferror(stdout)) {
+    perror("office: can't write the days");
+    exit(2);
+  }
+
+  catchpack_drop_Gathered(&gathered);
+  for (size_t i = 0; i < pile->size; i++) free(pile->messages[i].data);
+  free(pile->messages);
+}
+
+// Returns whether the line was a message that could be read. If so, it's put on the pile, or printed if
+// there's none. It's read either way, so that a bad line is reported while the link is still open.
+static bool receive(const catchpack_Tables *tables, Pile *pile, const char *where, char *line, size_t size) {
   if (!from_hex(line, size)) {
     fprintf(stderr, "%s: this isn't hex\n", where);
     return false;
@@ -61,12 +140,23 @@ static bool receive(const catchpack_Tables *tables, const char *where, char *lin
     return false;
   }
 
-  print_record(&read.ok);
+  if (pile) {
+    keep(pile, message);
+  } else {
+    print_record(&read.ok);
+  }
   catchpack_drop_Record(&read.ok);
   return true;
 }
 
-int main(void) {
+int main(int argc, char **argv) {
+  bool wants_days = argc == 2 && !strcmp(argv[1], "--days");
+  if (argc > 1 && !wants_days) {
+    fputs("office: usage: office [--days] < MESSAGES\n", stderr);
+    return 2;
+  }
+
+  Pile pile = {0};
   catchpack_Tables tables = load_tables();
   int status = 0;
   char *line = NULL, where[48];
@@ -74,7 +164,7 @@ int main(void) {
   for (ssize_t size; (size = getline(&line, &room, stdin)) >= 0;) {
     snprintf(where, sizeof where, "office: line %zu", ++line_number);
     while (size > 0 && isspace((unsigned char)line[size - 1])) size--;
-    if (size > 0 && !receive(&tables, where, line, (size_t)size)) status = 1;
+    if (size > 0 && !receive(&tables, wants_days ? &pile : NULL, where, line, (size_t)size)) status = 1;
 
     // The link won't deliver a message again, so its hauls go out before we take the next.
     if (fflush(stdout) || ferror(stdout)) {
@@ -88,6 +178,7 @@ int main(void) {
     status = 2;
   }
 
+  if (wants_days) print_days(&tables, &pile);
   free(line);
   catchpack_drop_Tables(&tables);
   return status;

@@ -3,6 +3,7 @@
 #include <stdio.h>
 #include <stdlib.h>
 #include <string.h>
+#include <time.h>
 
 #include "tables.h"
 
@@ -342,6 +343,66 @@ static void test_damage_figures(const catchpack_Tables *tables) {
   }
 }
 
+// A thousand vessels each send the sample day on 100 days, in two messages that both arrive twice.
+static void test_large_pile(const catchpack_Tables *tables) {
+  catchpack_Catch first[] = {{1, 4210}, {2, 960}, {21, 38}}, second[] = {{2, 1475}, {1, 3890}};
+  catchpack_Catch last[] = {{1, 12040}, {2, 310}, {3, 2200}, {5, 7350}, {6, 95}, {8, 41}, {9, 160}};
+  catchpack_Haul hauls[] = {{522, 6, LIST(first)}, {522, 6, LIST(second)}, {523, 6, {0}}, {573, 6, LIST(last)}};
+  catchpack_Total totals[] = {{1, 20140}, {2, 2745}, {3, 2200}, {5, 7350}, {6, 95}, {8, 41}, {9, 160}, {21, 38}};
+
+  static catchpack_U8ListList sent[100000];
+  static catchpack_U8List pile[4 * COUNT(sent)];
+  for (size_t i = 0; i < COUNT(sent); i++) {
+    catchpack_Report report = {.vessel = 1 + (int64_t)i / 100, .day = 20825 + (int64_t)i % 100, .hauls = LIST(hauls)};
+    catchpack_U8ListListOrRefusal packed = catchpack_pack(tables, &report, 30);
+    EXPECT(packed.kind == catchpack_U8ListListOrRefusal_ok && packed.ok.size == 2);
+    sent[i] = packed.ok;
+    for (size_t k = 0; k < 4; k++) {
+      pile[4 * i + k] = (catchpack_U8List){.data = sent[i].data[k % 2].data, .size = sent[i].data[k % 2].size};
+    }
+  }
+
+  uint64_t seed = 6;
+  for (size_t i = COUNT(pile) - 1; i > 0; i--) {
+    size_t other = below(&seed, i + 1);
+    catchpack_U8List message = pile[i];
+    pile[i] = pile[other];
+    pile[other] = message;
+  }
+
+  // This counts the processor's time, so that other work on the machine doesn't fail the test.
+  clock_t start = clock();
+  catchpack_Gathered gathered = catchpack_gather(tables, (catchpack_U8ListSlice){.data = pile, .size = COUNT(pile)});
+  double seconds = (double)(clock() - start) / CLOCKS_PER_SEC;
+  printf("%zu messages were gathered in %.1f s\n", COUNT(pile), seconds);
+  EXPECT(seconds < 10);
+
+  EXPECT(gathered.unreadable.size == 0 && gathered.entries.size == COUNT(sent));
+  for (size_t i = 0; i < COUNT(sent); i++) {
+    catchpack_Entry entry = gathered.entries.data[i];
+    EXPECT(entry.vessel == 1 + (int64_t)i / 100 && entry.day == 20825 + (int64_t)i % 100 && entry.revision == 0);
+    EXPECT(entry.status.kind == catchpack_Status_complete);
+    catchpack_CompleteDay day = entry.status.complete;
+    EXPECT(day.hauls.size == COUNT(hauls) && day.totals.size == COUNT(totals));
+    EXPECT(!memcmp(day.totals.data, totals, sizeof totals));
+    catchpack_drop_U8ListList(&sent[i]);
+  }
+  catchpack_drop_Gathered(&gathered);
+}
+
+static void test_unreadable_in_pile(const catchpack_Tables *tables) {
+  uint8_t no_hauls[] = {0x01, 0x6c, 0xe7, 0x72, 0x29}, other_version[] = {0x02, 0x2d}, damaged[] = {0x01};
+  catchpack_U8List pile[] = {LIST(no_hauls), LIST(other_version), LIST(damaged)};
+  catchpack_Gathered gathered = catchpack_gather(tables, (catchpack_U8ListSlice){.data = pile, .size = COUNT(pile)});
+  EXPECT(gathered.entries.size == 1 && gathered.unreadable.size == 2);
+
+  catchpack_BadMessage *bad = gathered.unreadable.data;
+  EXPECT(bad[0].place == 1 && bad[0].reason.kind == catchpack_Unreadable_other_version);
+  EXPECT(bad[0].reason.other_version == 2);
+  EXPECT(bad[1].place == 2 && bad[1].reason.kind == catchpack_Unreadable_damaged);
+  catchpack_drop_Gathered(&gathered);
+}
+
 int main(void) {
   catchpack_Tables tables = load_tables();
   test_threads_share_tables(&tables);
@@ -353,5 +414,7 @@ int main(void) {
   test_other_versions(&tables);
   test_damage(&tables);
   test_damage_figures(&tables);
+  test_large_pile(&tables);
+  test_unreadable_in_pile(&tables);
   catchpack_drop_Tables(&tables);
 }
