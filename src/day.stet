@@ -4,7 +4,8 @@ must only panic explicitly
 
 import ./hauls { Haul }
 import ./message { Header, Record }
-import ./totals { Total, totals_of }
+import ./order { is_ascending }
+import ./totals { Total, are_totals, can_be_added, totals_of }
 
 // What the office knows of one vessel's day, from just the highest revision that it has seen.
 pub data Entry { vessel: Int, day: Int, revision: Int, status: Status }
@@ -27,8 +28,108 @@ pub data PlacedHaul { position: Int, haul: Haul }
 // The positions from `first` to `last`, including both.
 pub data Run { first: Int, last: Int }
 
+// Whether a record's numbers are ones that some tables could allow.
+pub spec fn is_sound(record: Record) -> Bool {
+  0 <= record.header.first_haul
+    and record.header.first_haul + record.hauls.size <= record.header.haul_count <= u32.max_value()
+    and every haul in record.hauls { can_be_added(haul) }
+}
+
+pub spec fn covers(record: Record, position: Int) -> Bool {
+  record.header.first_haul <= position < record.header.first_haul + record.hauls.size
+}
+
+pub spec fn has_haul(record: Record, position: Int, haul: Haul) -> Bool {
+  covers(record, position) and record.hauls[position - record.header.first_haul] == haul
+}
+
+// Whether any of the records has this haul at this position.
+pub spec fn was_sent(records: [Record], position: Int, haul: Haul) -> Bool {
+  any record in records { has_haul(record, position, haul) }
+}
+
+// Whether no position has two different hauls.
+spec fn hauls_agree(records: [Record]) -> Bool {
+  every a in records {
+    every b in records {
+      every i, haul in a.hauls {
+        position = a.header.first_haul + i
+        if covers(b, position) { has_haul(b, position, haul) }
+      }
+    }
+  }
+}
+
+spec fn counts_agree(records: [Record], haul_count: Int) -> Bool {
+  every record in records { record.header.haul_count == haul_count }
+}
+
+spec fn positions_of(arrived: [PlacedHaul]) -> [Int] { arrived.map(placed => placed.position) }
+
+// Whether these are the records' hauls and no others, each once and in order.
+spec fn is_merge(arrived: [PlacedHaul], records: [Record]) -> Bool {
+  is_ascending(positions_of(arrived))
+    and (every placed in arrived { was_sent(records, placed.position, placed.haul) })
+    and every position: Int {
+      if any record in records { covers(record, position) } { positions_of(arrived).has(position) }
+    }
+}
+
+spec fn is_in_runs(runs: [Run], position: Int) -> Bool {
+  any run in runs { run.first <= position <= run.last }
+}
+
+// Whether the runs are below `count` and in order, and no two of them touch.
+spec fn are_apart(runs: [Run], count: Int) -> Bool {
+  (every run in runs { 0 <= run.first <= run.last < count }) and every j in 0..runs.size {
+    every i in 0..j { runs[i].last + 1 < runs[j].first }
+  }
+}
+
+// Whether the runs have just what the positions leave out below `count`, and are as long as can be.
+spec fn are_gaps(runs: [Run], positions: [Int], count: Int) -> Bool {
+  are_apart(runs, count)
+    and every position in 0..count { is_in_runs(runs, position) != positions.has(position) }
+}
+
+// Whether this is the status of a day whose highest revision has just these records.
+pub spec fn is_status_of(status: Status, records: [Record]) -> Bool {
+  match status {
+    :complete(CompleteDay { hauls, totals }) => counts_agree(records, hauls.size)
+      and hauls_agree(records)
+      and (every position, haul in hauls { was_sent(records, position, haul) })
+      and are_totals(totals, hauls)
+    :incomplete(IncompleteDay { haul_count, arrived, missing }) => counts_agree(records, haul_count)
+      and hauls_agree(records)
+      and is_merge(arrived, records)
+      and are_gaps(missing, positions_of(arrived), haul_count)
+      and missing.size > 0
+    :in_conflict => not hauls_agree(records)
+      or any record in records { not counts_agree(records, record.header.haul_count) }
+  }
+}
+
+pub spec fn of_revision(records: [Record], revision: Int) -> [Record] {
+  records.filter(record => record.header.revision == revision)
+}
+
+// Whether this is the entry for a day that has just these records.
+pub spec fn is_entry_of(entry: Entry, records: [Record]) -> Bool {
+  current = of_revision(records, entry.revision)
+  current.size > 0
+    and (every record in records { record.header.revision <= entry.revision })
+    and is_status_of(entry.status, current)
+}
+
 // Returns the entry for records that all have one vessel and day.
 pub fn entry_of(records: [Record]) -> Entry {
+  proved require records.size > 0 and every record in records { is_sound(record) }
+
+  claim is_entry_of(result, records)
+  claim any record in records {
+    record.header.vessel == result.vessel and record.header.day == result.day
+  }
+
   newest = records.max_by(record => record.header.revision) else panic("a day has a record")
   Header { vessel, day, revision, haul_count, .. } = newest.header
   current = records.filter(record => record.header.revision == revision)
@@ -37,6 +138,11 @@ pub fn entry_of(records: [Record]) -> Entry {
 
 // Takes the records of one revision, and the number of hauls that one of them gives.
 fn status_of(records: [Record], haul_count: Int) -> Status {
+  proved require every record in records { is_sound(record) }
+  proved require any record in records { record.header.haul_count == haul_count }
+
+  claim is_status_of(result, records)
+
   if records.any(record => record.header.haul_count != haul_count) { return :in_conflict }
   arrived = merged(records) else return :in_conflict
   missing = gaps_in(arrived.map(placed => placed.position), haul_count)
@@ -44,16 +150,29 @@ fn status_of(records: [Record], haul_count: Int) -> Status {
     return :incomplete(IncompleteDay { haul_count, arrived, missing })
   }
 
+  proof fills_range(positions_of(arrived), haul_count)
   hauls = arrived.map(placed => placed.haul)
   :complete(CompleteDay { totals: totals_of(hauls), hauls })
 }
 
 // Returns each haul once, in order of position, or none if a position has two different hauls.
 fn merged(records: [Record]) -> List<PlacedHaul>? {
+  proved require every record in records { is_sound(record) }
+
+  claim (result is not none) == hauls_agree(records)
+  claim if result is some(arrived) { is_merge(arrived, records) }
+
   // A short message can say that its day has billions of hauls, so this isn't a list of them all.
   var hauls = Map<Int, Haul>()
-  for record in records {
+  for done, record in records {
+    invariant every position, haul in hauls { was_sent(records, position, haul) }
+    invariant every earlier in records[..done] { is_kept(hauls, earlier, earlier.hauls.size) }
+
     for i, haul in record.hauls {
+      invariant every position, kept in hauls { was_sent(records, position, kept) }
+      invariant every earlier in records[..done] { is_kept(hauls, earlier, earlier.hauls.size) }
+      invariant is_kept(hauls, record, i)
+
       position = record.header.first_haul + i
       if hauls.get(position) is some(earlier) {
         if earlier != haul { return none }
@@ -63,17 +182,61 @@ fn merged(records: [Record]) -> List<PlacedHaul>? {
     }
   }
 
-  hauls.keys().sorted().map(position => PlacedHaul { position, haul: hauls[position] })
+  positions = hauls.keys().sorted()
+  arrived = positions.map(position => PlacedHaul { position, haul: hauls[position] })
+  prove positions_of(arrived) == positions
+  prove every position: Int {
+    if hauls.has(position) { positions.has(position) }
+  }
+
+  prove every record in records {
+    every position: Int {
+      if covers(record, position) {
+        hauls.get(position) == record.hauls[position - record.header.first_haul]
+      }
+    }
+  }
+
+  arrived
 }
 
 // Returns the runs below `count` that some ascending positions leave out.
 fn gaps_in(positions: [Int], count: Int) -> List<Run> {
+  proved require is_ascending(positions) and every position in positions { 0 <= position < count }
+
+  claim are_gaps(result, positions, count)
+
   var gaps = List<Run>(), next = 0
-  for position in positions {
+  for i, position in positions {
+    invariant next == if i == 0 { 0 } else { positions[i - 1] + 1 }
+    invariant are_apart(gaps, next - 1)
+    invariant every earlier in 0..next { is_in_runs(gaps, earlier) != positions.has(earlier) }
+
     if next < position { gaps.push(Run { first: next, last: position - 1 }) }
     next = position + 1
   }
 
   if next < count { gaps.push(Run { first: next, last: count - 1 }) }
   gaps
+}
+
+// The rest of this file is only for the proofs.
+
+// Whether the map has the record's first `count` hauls.
+spec fn is_kept(hauls: Map<Int, Haul>, record: Record, count: Int) -> Bool {
+  every i, haul in record.hauls {
+    if i < count { hauls.get(record.header.first_haul + i) == haul }
+  }
+}
+
+proof fn fills_range(positions: [Int], count: Int) {
+  require count >= 0, is_ascending(positions)
+  require every position in positions { 0 <= position < count }
+  require every position in 0..count { positions.has(position) }
+
+  claim positions == range_list(0, count)
+
+  prove every position in positions { range_list(0, count)[position] == position }
+
+  same_members_sorted(positions, range_list(0, count), (a, b) => a < b)
 }

@@ -66,6 +66,10 @@ pub spec fn leads_to(tables: Tables, n: Int, hauls: [Haul], rest: Int) -> Bool {
     if hauls.size == 0 { rest == n } else { 0 <= rest <= n / 2 }
   }
 
+  claim if result {
+    every haul in hauls { is_checked(tables, haul) }
+  }
+
   last = hauls.last() else return n == rest
   is_checked(tables, last)
     and starts_with_haul(tables, n, last)

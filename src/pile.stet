@@ -2,8 +2,9 @@
 
 must only panic explicitly
 
-import ./day { Entry, entry_of }
-import ./message { Record, Unreadable, unpack }
+import ./day { Entry, entry_of, is_entry_of, is_sound }
+import ./message { Record, Unreadable, says, unpack }
+import ./order { is_ascending }
 import ./tables { Tables }
 
 // The entries are sorted by vessel and then day, and the unreadable messages by their places.
@@ -12,9 +13,59 @@ pub data Gathered { entries: List<Entry>, unreadable: List<BadMessage> }
 // A place in the pile counts from 0.
 pub data BadMessage { place: Size, reason: Unreadable }
 
+// Whether a message is read as this record.
+pub spec fn reads_as(tables: Tables, message: [u8], record: Record) -> Bool {
+  says(tables, message, record.header, record.hauls)
+}
+
+// Whether these are the records that the pile's messages are read as, in any order or number.
+pub spec fn are_records_of(tables: Tables, records: [Record], pile: [List<u8>]) -> Bool {
+  every record: Record {
+    records.has(record) == any message in pile { reads_as(tables, message, record) }
+  }
+}
+
+// Returns why `unpack` refuses a message, if it does.
+pub spec fn refusal_of(tables: Tables, message: [u8]) -> Unreadable? {
+  _ = unpack(tables, message) catch reason { return reason }
+  none
+}
+
+// Whether the list has just the messages that `unpack` refuses, in order and with its reasons.
+spec fn are_unreadable(tables: Tables, listed: [BadMessage], pile: [List<u8>]) -> Bool {
+  places = listed.map(bad => Int(bad.place))
+  is_ascending(places)
+    and (every bad in listed {
+      bad.place < pile.size and refusal_of(tables, pile[bad.place]) == bad.reason
+    })
+    and every place, message in pile { refusal_of(tables, message) is none or places.has(place) }
+}
+
+pub spec fn of_day(records: [Record], vessel: Int, day: Int) -> [Record] {
+  records.filter(record => (record.header.vessel, record.header.day) == (vessel, day))
+}
+
+pub spec fn days_of(entries: [Entry]) -> [(Int, Int)] {
+  entries.map(entry => (entry.vessel, entry.day))
+}
+
+// Whether each vessel and day that the records name has one entry, in order, from its own records.
+pub spec fn are_entries_of(entries: [Entry], records: [Record]) -> Bool {
+  days = days_of(entries)
+  (every j in 0..days.size {
+    every i in 0..j { days[i] < days[j] }
+  })
+    and (every record in records { days.has((record.header.vessel, record.header.day)) })
+    and every entry in entries { is_entry_of(entry, of_day(records, entry.vessel, entry.day)) }
+}
+
 // Puts each boat's day together. The messages may be in any order, and may be repeated. Nothing is
 // kept between calls. The caller owns the result.
 export fn gather(tables: Tables, pile: [List<u8>]) -> Gathered {
+  spec read = read_pile(tables, pile).0
+  claim are_records_of(tables, read, pile) and are_entries_of(result.entries, read)
+  claim are_unreadable(tables, result.unreadable, pile)
+
   claim never panics
   claim terminates
 
@@ -22,14 +73,22 @@ export fn gather(tables: Tables, pile: [List<u8>]) -> Gathered {
   Gathered { entries: entries_of(records), unreadable }
 }
 
-fn read_pile(tables: Tables, pile: [List<u8>]) -> (List<Record>, List<BadMessage>) {
+pub fn read_pile(tables: Tables, pile: [List<u8>]) -> (List<Record>, List<BadMessage>) {
+  claim are_records_of(tables, result.0, pile) and are_unreadable(tables, result.1, pile)
+  claim every record in result.0 { is_sound(record) }
+
   var records = List<Record>(), unreadable = List<BadMessage>()
   for place, message in pile {
+    invariant are_records_of(tables, records, pile[..place])
+    invariant are_unreadable(tables, unreadable, pile[..place])
+    invariant every record in records { is_sound(record) }
+
     record = unpack(tables, message) catch reason {
       unreadable.push(BadMessage { place, reason })
       continue
     }
 
+    proof read_is_sound(tables, message, record)
     records.push(record)
   }
 
@@ -37,6 +96,32 @@ fn read_pile(tables: Tables, pile: [List<u8>]) -> (List<Record>, List<BadMessage
 }
 
 fn entries_of(records: [Record]) -> List<Entry> {
+  proved require every record in records { is_sound(record) }
+
+  claim are_entries_of(result, records)
+
   days = records.group_by(record => (record.header.vessel, record.header.day))
-  days.keys().sorted().map(key => entry_of(days[key]))
+  prove every key, group in days { group == of_day(records, key.0, key.1) }
+  keys = days.keys().sorted()
+  prove every key in keys { days.has(key) and days[key] == of_day(records, key.0, key.1) }
+  entries = keys.map(key => entry_of(days[key]))
+  prove every i, entry in entries {
+    (entry.vessel, entry.day) == keys[i] and is_entry_of(entry, days[keys[i]])
+  }
+
+  prove days_of(entries) == keys
+  prove every j in 0..keys.size {
+    every i in 0..j { keys[i] < keys[j] }
+  }
+
+  prove every record in records { keys.has((record.header.vessel, record.header.day)) }
+  entries
+}
+
+// The rest of this file is only for the proofs.
+
+proof fn read_is_sound(tables: Tables, message: [u8], record: Record) {
+  require reads_as(tables, message, record)
+
+  claim is_sound(record)
 }
