@@ -10,7 +10,8 @@ import ./src/format { message_for }
 import ./src/haul_digits { push_haul }
 import ./src/hauls { Haul, HaulProblem, checked, has_problem, is_allowed, is_checked, is_same_haul }
 import ./src/message {
-  Header, first_haul_in, follows_format, holds_hauls, max_revision, says, seal,
+  Header, end_in, ends_after_hauls, first_haul_in, follows_format, holds_hauls, max_revision, says,
+  seal,
 }
 import ./src/number { Number }
 import ./src/pile  // It exports `gather`.
@@ -110,6 +111,27 @@ export fn pack_only(
   max_size: Int,
   positions: [Int],
 ) -> List<List<u8>> fails Refusal {
+  claim if not is_allowed_report(tables, report) {
+    fails problem and breaks_rule(tables, report, problem)
+  }
+
+  // Otherwise it only refuses a position that was asked for, and that's absent or doesn't fit.
+  claim if is_allowed_report(tables, report) and fails problem {
+    cannot_send(tables, checked_report(tables, report), max_size, positions, problem)
+  }
+
+  claim if succeeds {
+    (every position in positions { 0 <= position < report.hauls.size })
+      and carries_only(
+        tables,
+        result,
+        checked_report(tables, report),
+        max_size,
+        positions,
+        report.hauls.size,
+      )
+  }
+
   claim never panics
   claim terminates
 
@@ -120,6 +142,10 @@ export fn pack_only(
   var messages = List<List<u8>>(), first: Size = 0, stop: Size = 0
   while first < is_asked.size {
     decreases is_asked.size - first
+    invariant first <= is_asked.size and stop <= is_asked.size
+    invariant every position in first..stop { is_asked[position] }
+    invariant if first < stop { not positions.has(stop) }
+    invariant carries_only(tables, messages, sorted, max_size, positions, first)
 
     if not is_asked[first] {
       first += 1
@@ -128,6 +154,8 @@ export fn pack_only(
 
     if stop <= first { stop = end_of_run(is_asked, first) }
     (message, end) = fill_message(tables, sorted, first, stop, max_size)
+    proof ends_after_hauls(tables, message, sorted.header(first), sorted.hauls[first..end])
+    prove is_full_of(tables, message, sorted, max_size, positions)
     messages.push(message)
     first = end
   }
@@ -137,6 +165,17 @@ export fn pack_only(
 
 // Returns whether each of a report's hauls is among the positions.
 fn mark_positions(positions: [Int], haul_count: Size) -> List<Bool> fails Refusal {
+  claim succeeds == every position in positions { 0 <= position < haul_count }
+  claim if fails problem {
+    problem is :no_such_haul(position)
+      and positions.has(position)
+      and not (0 <= position < haul_count)
+  }
+
+  claim if succeeds {
+    result.size == haul_count and every i in 0..haul_count { result[i] == positions.has(i) }
+  }
+
   var is_asked = List.filled(haul_count, false)
   for position in positions {
     if not (0 <= position < haul_count) { fail :no_such_haul(position) }
@@ -194,6 +233,7 @@ fn fill_message(
   proved require first < stop or (first == 0 and report.hauls.size == 0)
 
   claim if fails problem { lacks_room(tables, report, max_size, problem) }
+  claim if fails :haul_too_long(haul) { haul.position == first }
   claim if succeeds {
     result.0.size <= max_size
       and first_haul_in(tables, result.0) == first
@@ -274,7 +314,13 @@ pub spec fn is_same_report(a: Report, b: Report) -> Bool {
 }
 
 // Whether a message has just the report's hauls from `first` up to `end`.
-spec fn is_excerpt(tables: Tables, message: [u8], report: Report, first: Int, end: Int) -> Bool {
+pub spec fn is_excerpt(
+  tables: Tables,
+  message: [u8],
+  report: Report,
+  first: Int,
+  end: Int,
+) -> Bool {
   0 <= first <= end <= report.hauls.size
     and says(tables, message, report.header(first), report.hauls[first..end])
 }
@@ -332,4 +378,62 @@ pub spec fn are_full(
     first = boundary(tables, messages, i, end)
     is_full(tables, report, first, boundary(tables, messages, i + 1, end), max_size)
   }
+}
+
+// Whether a refusal names a position that was asked for, and says truly why it can't be sent.
+pub spec fn cannot_send(
+  tables: Tables,
+  report: Report,
+  max_size: Int,
+  positions: [Int],
+  problem: Refusal,
+) -> Bool {
+  match problem {
+    :no_such_haul(position) => positions.has(position) and not (0 <= position < report.hauls.size)
+    :haul_too_long(haul) =>
+      positions.has(haul.position) and lacks_room(tables, report, max_size, problem)
+    else => false
+  }
+}
+
+// Whether a message fits, has only hauls that were asked for, and has no room for the next of those
+// if it's a neighbour.
+pub spec fn is_full_of(
+  tables: Tables,
+  message: [u8],
+  report: Report,
+  max_size: Int,
+  positions: [Int],
+) -> Bool {
+  first = first_haul_in(tables, message)
+  end = end_in(tables, message)
+  message.size <= max_size
+    and first < end
+    and is_excerpt(tables, message, report, first, end)
+    and (every position in first..end { positions.has(position) })
+    and (not positions.has(end) or is_full(tables, report, first, end, max_size))
+}
+
+// Whether the messages have just the hauls below `end` that were asked for, each once and in order.
+pub spec fn carries_only(
+  tables: Tables,
+  messages: [List<u8>],
+  report: Report,
+  max_size: Int,
+  positions: [Int],
+  end: Int,
+) -> Bool {
+  (every message in messages {
+    is_full_of(tables, message, report, max_size, positions) and end_in(tables, message) <= end
+  })
+    and (every j in 0..messages.size {
+      every i in 0..j {
+        end_in(tables, messages[i]) <= first_haul_in(tables, messages[j])
+      }
+    })
+    and every position in positions {
+      position >= end or any message in messages {
+        first_haul_in(tables, message) <= position < end_in(tables, message)
+      }
+    }
 }

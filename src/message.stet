@@ -122,6 +122,17 @@ pub spec fn first_haul_in(tables: Tables, message: [u8]) -> Int {
   counts / (tables.max_hauls + 1) % max(counts % (tables.max_hauls + 1), 1)
 }
 
+// The position after a message's last haul.
+pub spec fn end_in(tables: Tables, message: [u8]) -> Int {
+  first_haul_in(tables, message) + haul_count_in(tables, after_header(tables, number_in(message)))
+}
+
+spec fn haul_count_in(tables: Tables, n: Int) -> Int {
+  decreases n
+
+  if n <= 1 { 0 } else { 1 + haul_count_in(tables, after_haul(tables, n)) }
+}
+
 // Whether the bytes are read as this header and these hauls.
 pub spec fn says(tables: Tables, message: [u8], header: Header, hauls: [Haul]) -> Bool {
   n = number_in(message)
@@ -282,6 +293,24 @@ pub proof fn follows_format(tables: Tables, message: [u8], header: Header, hauls
   body_follows_format(tables, after_header(tables, n), hauls)
   stacks_in_turn(digits_of_header(tables, header), digits_of_hauls(tables, hauls), 1)
   has_one_spelling(message[number_start(message)..])
+}
+
+pub proof fn ends_after_hauls(tables: Tables, message: [u8], header: Header, hauls: [Haul]) {
+  require says(tables, message, header, hauls)
+
+  claim end_in(tables, message) == header.first_haul + hauls.size
+
+  counts_hauls(tables, after_header(tables, number_in(message)), hauls)
+}
+
+proof fn counts_hauls(tables: Tables, n: Int, hauls: [Haul]) {
+  require holds_hauls(tables, n, hauls)
+
+  claim haul_count_in(tables, n) == hauls.size
+
+  if hauls.size > 0 {
+    counts_hauls(tables, after_haul(tables, n), hauls[..hauls.size - 1])
+  }
 }
 
 proof fn header_follows_format(tables: Tables, n: Int, header: Header) {
