@@ -2,11 +2,15 @@
 
 part proofs/splits
 
+import leb128
 import ./catchpack {
-  Report, boundary, checked_report, is_allowed_report, is_same_report, pack, size_of,
+  Report, boundary, checked_report, is_allowed_report, is_same_report, pack, pack_only, size_of,
 }
-import ./src/hauls { Haul }
-import ./src/message { Header, unpack }
+import ./src/day { Run }
+import ./src/format { message_for }
+import ./src/hauls { Haul, is_same_haul }
+import ./src/message { Header, end_in, first_haul_in, unpack }
+import ./src/order { is_ascending }
 import ./src/tables { Definition, Tables }
 
 // Each message of a packed report can be read with no other. It has the report's vessel, day,
@@ -62,13 +66,121 @@ pub fn no_split_is_better(tables: Tables, report: Report, max_size: Int, cuts: [
   messages.size <= cuts.size - 1
 }
 
+// Each message that's sent again can be read with no other, and has the report's header. Together
+// they have just the hauls that were asked for, each once and in the report's order.
+pub fn asked_hauls_come_back(
+  tables: Tables,
+  report: Report,
+  max_size: Int,
+  positions: [Int],
+) -> ProofOnly<Bool> {
+  claim result
+
+  messages = pack_only(tables, report, max_size, positions) catch _ { return proof_only(true) }
+  var received = List<Int>()
+  spec var are_same = true
+  for m, message in messages {
+    invariant are_same and is_ascending(received)
+    invariant every position: Int {
+      received.has(position) == any earlier in messages[..m] {
+        first_haul_in(tables, earlier) <= position < end_in(tables, earlier)
+      }
+    }
+
+    record = unpack(tables, message) catch _ { return proof_only(false) }
+    first = record.header.first_haul
+    prove first == first_haul_in(tables, message)
+      and first + record.hauls.size == end_in(tables, message)
+    if record.header != report.header(first) { return proof_only(false) }
+    spec are_same = are_same
+      and every i, haul in record.hauls { is_same_haul(haul, report.hauls[first + i]) }
+    added = List.filled_by(record.hauls.size, i => first + i)
+    prove every position in first..first + record.hauls.size { added[position - first] == position }
+    received.extend(added)
+  }
+
+  proof_only(
+    are_same
+      and is_ascending(received)
+      and every position: Int { received.has(position) == positions.has(position) }
+  )
+}
+
+// Whether a message for each of these runs would fit, and together they'd have just these hauls.
+spec fn is_plan(
+  tables: Tables,
+  report: Report,
+  runs: [Run],
+  max_size: Int,
+  positions: [Int],
+) -> Bool {
+  (every run in runs {
+    0 <= run.first <= run.last < report.hauls.size
+      and size_of(tables, report, run.first, run.last + 1) <= max_size
+      and every position in run.first..run.last + 1 { positions.has(position) }
+  })
+    and every position in positions {
+      any run in runs { run.first <= position <= run.last }
+    }
+}
+
+// Nor is a boat refused, or made to pay for another message, where some other way of sending just
+// the hauls that were asked for would have avoided that.
+pub fn no_plan_is_better(
+  tables: Tables,
+  report: Report,
+  max_size: Int,
+  positions: [Int],
+  runs: [Run],
+) -> Bool {
+  proved require is_allowed_report(tables, report)
+  proved require is_plan(tables, checked_report(tables, report), runs, max_size, positions)
+
+  claim result
+
+  spec sent = checked_report(tables, report)
+  prove every position in positions {
+    size_of(tables, sent, position, position + 1) <= max_size
+  } by {
+    asked_fits_alone(tables, sent, runs, max_size, positions, position)
+  }
+
+  messages = pack_only(tables, report, max_size, positions) catch _ { return false }
+  proof one_run_each(tables, sent, messages, runs, max_size, positions)
+  messages.size <= runs.size
+}
+
+// A correction's message is at most 2 bytes longer than a first report's with the same hauls. It
+// has a zero straight after its version, and builds from before there were revisions refuse any
+// that do.
+pub proof fn correction_is_tagged(tables: Tables, header: Header, hauls: [Haul]) {
+  require 1 <= header.revision <= 99
+
+  spec corrected = message_for(tables, header, hauls)
+  claim corrected.size <= message_for(tables, Header { ..header, revision: 0 }, hauls).size + 2
+  claim (leb128.encoding(Int(tables.version)) + [0]).is_prefix_of(corrected)
+}
+
 // A message that was packed with one version of the tables is refused by any other.
-pub fn other_tables_refuse(aboard: Tables, ashore: Tables, report: Report, max_size: Int) -> Bool {
+pub fn other_tables_refuse(
+  aboard: Tables,
+  ashore: Tables,
+  report: Report,
+  max_size: Int,
+  only: List<Int>?,
+) -> Bool {
   require aboard.version != ashore.version
 
   claim result
 
-  messages = pack(aboard, report, max_size) catch _ { return true }
+  messages = (if only is some(positions) {
+    pack_only(aboard, report, max_size, positions)
+  } else {
+    pack(aboard, report, max_size)
+  }) catch _ {
+    return true
+  }
+
   for message in messages {
     _ = unpack(ashore, message) catch problem {
       if problem != :other_version(aboard.version) { return false }

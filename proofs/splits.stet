@@ -3,7 +3,7 @@
 
 part of proved
 
-import /catchpack { are_full, carries, is_checked_report }
+import /catchpack { are_full, carries, carries_only, is_checked_report }
 import /src/format { digits_of_haul, digits_of_hauls, digits_of_header, position_of }
 import /src/hauls { is_checked }
 import /src/number {
@@ -45,6 +45,61 @@ proof fn stays_ahead(
   if end < cuts[count] {
     part_is_no_longer(tables, report, cuts[count - 1], first, end + 1, cuts[count])
   }
+}
+
+// Which of a plan's runs has this position.
+spec fn run_with(runs: [Run], position: Int) -> Int {
+  runs.find_where(run => run.first <= position <= run.last) else -1
+}
+
+proof fn asked_fits_alone(
+  tables: Tables,
+  report: Report,
+  runs: [Run],
+  max_size: Int,
+  positions: [Int],
+  position: Int,
+) {
+  require is_checked_report(tables, report), is_plan(tables, report, runs, max_size, positions)
+  require positions.has(position)
+
+  claim size_of(tables, report, position, position + 1) <= max_size
+
+  run = runs[run_with(runs, position)]
+  part_is_no_longer(tables, report, run.first, position, position + 1, run.last + 1)
+}
+
+// No two full messages begin in the same run of a plan, or the first would have had room for more.
+proof fn one_run_each(
+  tables: Tables,
+  report: Report,
+  messages: [List<u8>],
+  runs: [Run],
+  max_size: Int,
+  positions: [Int],
+) {
+  require is_checked_report(tables, report), is_plan(tables, report, runs, max_size, positions)
+  require carries_only(tables, messages, report, max_size, positions, report.hauls.size)
+
+  claim messages.size <= runs.size
+
+  owners = messages.map(message => run_with(runs, first_haul_in(tables, message)))
+  prove every i in 0..messages.size {
+    positions.has(first_haul_in(tables, messages[i])) and 0 <= owners[i] < runs.size
+  }
+
+  prove every j in 0..messages.size {
+    every i in 0..j { owners[i] != owners[j] }
+  } by {
+    run = runs[owners[i]]
+    first = first_haul_in(tables, messages[i])
+    end = end_in(tables, messages[i])
+    if end <= run.last {
+      part_is_no_longer(tables, report, run.first, first, end + 1, run.last + 1)
+    }
+  }
+
+  pigeonhole_in_range(owners, owner => owner, 0, runs.size)
 }
 
 // The hauls from `first` up to `end` take no more room than those from `start` up to `stop`.
