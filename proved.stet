@@ -1,16 +1,17 @@
 // The laws that tie the library's calls together. Nothing here is part of the library.
 
-part proofs/splits
+part proofs/splits, proofs/piles
 
 import leb128
 import ./catchpack {
   Report, boundary, checked_report, is_allowed_report, is_same_report, pack, pack_only, size_of,
 }
-import ./src/day { Run }
+import ./src/day { Entry, Run, covers, have_same_members }
 import ./src/format { message_for }
 import ./src/hauls { Haul, is_same_haul }
-import ./src/message { Header, end_in, first_haul_in, unpack }
+import ./src/message { Header, Record, end_in, first_haul_in, unpack }
 import ./src/order { is_ascending }
+import ./src/pile { gather, is_readable, read_pile, reads_as }
 import ./src/tables { Definition, Tables }
 
 // Each message of a packed report can be read with no other. It has the report's vessel, day,
@@ -191,6 +192,23 @@ pub fn other_tables_refuse(
   }
 
   true
+}
+
+// Neither the order of arrival nor a repeated message changes a day, and nor does an unreadable
+// one.
+pub fn only_contents_matter(tables: Tables, a: [List<u8>], b: [List<u8>]) -> Bool {
+  proved require every message in a { b.has(message) or not is_readable(tables, message) }
+  proved require every message in b { a.has(message) or not is_readable(tables, message) }
+
+  claim result
+
+  first = gather(tables, a).entries
+  second = gather(tables, b).entries
+  spec from_a = read_pile(tables, a).0
+  spec from_b = read_pile(tables, b).0
+  prove have_same_members(from_a, from_b)
+  proof entries_are_unique(first, from_a, second, from_b)
+  first == second
 }
 
 // A boat and an office that list the same entries in different orders get the same tables.

@@ -5,7 +5,7 @@ must only panic explicitly
 import ./hauls { Haul }
 import ./message { Header, Record }
 import ./order { is_ascending }
-import ./totals { Total, are_totals, can_be_added, totals_of }
+import ./totals { Total, are_totals, can_be_added, totals_are_unique, totals_of }
 
 // What the office knows of one vessel's day, from just the highest revision that it has seen.
 pub data Entry { vessel: Int, day: Int, revision: Int, status: Status }
@@ -239,4 +239,107 @@ proof fn fills_range(positions: [Int], count: Int) {
   prove every position in positions { range_list(0, count)[position] == position }
 
   same_members_sorted(positions, range_list(0, count), (a, b) => a < b)
+}
+
+pub spec fn have_same_members(a: [Record], b: [Record]) -> Bool {
+  (every record in a { b.has(record) }) and every record in b { a.has(record) }
+}
+
+// A day has only one right entry, whatever the order of its records and however they're repeated.
+pub proof fn entry_is_unique(a: Entry, from_a: [Record], b: Entry, from_b: [Record]) {
+  require is_entry_of(a, from_a), is_entry_of(b, from_b), have_same_members(from_a, from_b)
+  require a.vessel == b.vessel and a.day == b.day
+  require every record in from_a { is_sound(record) }
+
+  claim a == b
+
+  prove from_b.has(of_revision(from_a, a.revision)[0])
+    and from_a.has(of_revision(from_b, b.revision)[0])
+  prove a.revision == b.revision
+
+  same_status(b.status, of_revision(from_b, a.revision), of_revision(from_a, a.revision))
+  status_is_unique(a.status, b.status, of_revision(from_a, a.revision))
+}
+
+proof fn same_status(status: Status, a: [Record], b: [Record]) {
+  require is_status_of(status, a), have_same_members(a, b)
+
+  claim is_status_of(status, b)
+
+  prove hauls_agree(a) == hauls_agree(b)
+  prove every count: Int { counts_agree(a, count) == counts_agree(b, count) }
+}
+
+proof fn status_is_unique(a: Status, b: Status, records: [Record]) {
+  require is_status_of(a, records), is_status_of(b, records)
+  require records.size > 0, every record in records { is_sound(record) }
+
+  claim a == b
+
+  count = records[0].header.haul_count
+  match (a, b) {
+    (:complete(x), :complete(y)) => {
+      prove x.hauls.size == count and y.hauls.size == count
+      prove every i in 0..count { x.hauls[i] == y.hauls[i] } by {
+        sent_once(records, i, x.hauls[i], y.hauls[i])
+      }
+
+      prove x.hauls == y.hauls
+      totals_are_unique(x.totals, y.totals, x.hauls)
+    }
+    (:incomplete(x), :incomplete(y)) => {
+      prove x.haul_count == count and y.haul_count == count
+      merge_is_unique(x.arrived, y.arrived, records)
+      runs_are_unique(x.missing, y.missing, count)
+    }
+    (:complete(x), :incomplete(y)) | (:incomplete(y), :complete(x)) => {
+      gap = y.missing[0].first
+      prove is_in_runs(y.missing, gap) and was_sent(records, gap, x.hauls[gap])
+    }
+    else => {}
+  }
+}
+
+proof fn sent_once(records: [Record], position: Int, a: Haul, b: Haul) {
+  require hauls_agree(records), was_sent(records, position, a), was_sent(records, position, b)
+
+  claim a == b
+}
+
+proof fn merge_is_unique(a: [PlacedHaul], b: [PlacedHaul], records: [Record]) {
+  require hauls_agree(records), is_merge(a, records), is_merge(b, records)
+
+  claim a == b
+
+  same_members_sorted(positions_of(a), positions_of(b), (x, y) => x < y)
+  prove every i, placed in a { placed == b[i] } by {
+    prove positions_of(a)[i] == positions_of(b)[i]
+    sent_once(records, placed.position, placed.haul, b[i].haul)
+  }
+}
+
+proof fn runs_are_unique(a: [Run], b: [Run], count: Int) {
+  require are_apart(a, count), are_apart(b, count)
+  require every position in 0..count { is_in_runs(a, position) == is_in_runs(b, position) }
+
+  claim a == b
+
+  prove every run in a { b.has(run) } by { run_is_shared(a, b, count, run) }
+  prove every run in b { a.has(run) } by { run_is_shared(b, a, count, run) }
+
+  same_members_sorted(a, b, (x, y) => x.first < y.first)
+}
+
+proof fn run_is_shared(a: [Run], b: [Run], count: Int, run: Run) {
+  require are_apart(a, count), are_apart(b, count), a.has(run)
+  require every position in 0..count { is_in_runs(a, position) == is_in_runs(b, position) }
+
+  claim b.has(run)
+
+  prove is_in_runs(a, run.first) and is_in_runs(b, run.first)
+
+  other = b.first_where(each => each.first <= run.first <= each.last) else return
+  prove not is_in_runs(a, run.first - 1) and not is_in_runs(a, run.last + 1)
+  prove not is_in_runs(b, other.first - 1) and not is_in_runs(b, other.last + 1)
+  prove other == run
 }

@@ -3,7 +3,7 @@
 must only panic explicitly
 
 import ./day { Entry, entry_of, is_entry_of, is_sound }
-import ./message { Record, Unreadable, says, unpack }
+import ./message { Record, Unreadable, is_marked, says, unpack }
 import ./order { is_ascending }
 import ./tables { Tables }
 
@@ -25,20 +25,26 @@ pub spec fn are_records_of(tables: Tables, records: [Record], pile: [List<u8>]) 
   }
 }
 
-// Returns why `unpack` refuses a message, if it does.
-pub spec fn refusal_of(tables: Tables, message: [u8]) -> Unreadable? {
-  _ = unpack(tables, message) catch reason { return reason }
-  none
+pub spec fn is_readable(tables: Tables, message: [u8]) -> Bool {
+  any record: Record { reads_as(tables, message, record) }
 }
 
-// Whether the list has just the messages that `unpack` refuses, in order and with its reasons.
+// Whether a message can't be read, and this is why.
+spec fn is_reason(tables: Tables, message: [u8], reason: Unreadable) -> Bool {
+  not is_readable(tables, message) and match reason {
+    :other_version(version) => is_marked(message, version) and version != tables.version
+    :damaged => every version: u64 { version == tables.version or not is_marked(message, version) }
+  }
+}
+
+// Whether the list has just the messages that can't be read, in order and with their reasons.
 spec fn are_unreadable(tables: Tables, listed: [BadMessage], pile: [List<u8>]) -> Bool {
   places = listed.map(bad => Int(bad.place))
   is_ascending(places)
     and (every bad in listed {
-      bad.place < pile.size and refusal_of(tables, pile[bad.place]) == bad.reason
+      bad.place < pile.size and is_reason(tables, pile[bad.place], bad.reason)
     })
-    and every place, message in pile { refusal_of(tables, message) is none or places.has(place) }
+    and every place, message in pile { is_readable(tables, message) or places.has(place) }
 }
 
 pub spec fn of_day(records: [Record], vessel: Int, day: Int) -> [Record] {

@@ -92,3 +92,14 @@ fn add_haul(edit sums: Map<Int, u64>, haul: Haul) {
     sums[item.species] = (sums.get(item.species) else 0) + u64(item.kg)
   }
 }
+
+// The rest of this file is only for the proofs.
+
+pub proof fn totals_are_unique(a: [Total], b: [Total], hauls: [Haul]) {
+  require are_totals(a, hauls), are_totals(b, hauls)
+
+  claim a == b
+
+  same_members_sorted(a.map(total => total.species), b.map(total => total.species), (x, y) => x < y)
+  prove every i, total in a { total.species == b[i].species and total == b[i] }
+}
