@@ -11,7 +11,7 @@ import ./src/format { message_for }
 import ./src/hauls { Haul, is_same_haul }
 import ./src/message { Header, Record, end_in, first_haul_in, unpack }
 import ./src/order { is_ascending }
-import ./src/pile { gather, is_readable, read_pile, reads_as }
+import ./src/pile { gather, is_readable, of_day, read_pile }
 import ./src/tables { Definition, Tables }
 
 // Each message of a packed report can be read with no other. It has the report's vessel, day,
@@ -209,6 +209,53 @@ pub fn only_contents_matter(tables: Tables, a: [List<u8>], b: [List<u8>]) -> Boo
   prove have_same_members(from_a, from_b)
   proof entries_are_unique(first, from_a, second, from_b)
   first == second
+}
+
+// Whether a record has this report's header, and some of its hauls in their places.
+spec fn is_part_of(record: Record, report: Report) -> Bool {
+  first = record.header.first_haul
+  0 <= first <= report.hauls.size - record.hauls.size
+    and record.header == report.header(first)
+    and record.hauls == report.hauls[first..first + record.hauls.size]
+}
+
+// Whether an entry has the report's own hauls, or lacks one that none of its records has.
+spec fn is_true_to(entry: Entry, report: Report, records: [Record]) -> Bool {
+  entry.revision == report.revision and match entry.status {
+    :complete(day) => day.hauls == report.hauls
+    :incomplete(_) => any position in 0..report.hauls.size {
+      every record in records {
+        not (is_part_of(record, report) and covers(record, position))
+      }
+    }
+    :in_conflict => false
+  }
+}
+
+// The office never books quota for anything but the boat's latest report, whatever is left in the
+// pile from earlier ones, and it never holds that report up once all of its hauls have come.
+pub fn latest_report_is_booked(
+  tables: Tables,
+  pile: [List<u8>],
+  latest: Report,
+) -> ProofOnly<Bool> {
+  proved require any record in read_pile(tables, pile).0 { is_part_of(record, latest) }
+  proved require every record in of_day(read_pile(tables, pile).0, latest.vessel, latest.day) {
+    record.header.revision < latest.revision or is_part_of(record, latest)
+  }
+
+  claim result
+
+  entries = gather(tables, pile).entries
+  records = read_pile(tables, pile).0
+  spec own = of_day(records, latest.vessel, latest.day)
+  prove any record in own { is_part_of(record, latest) }
+  prove days_of(entries).has((own[0].header.vessel, own[0].header.day))
+  entry = entries.first_where(each => each.vessel == latest.vessel and each.day == latest.day)
+    else return proof_only(false)
+
+  proof entry_is_true(entry, latest, own)
+  proof_only(is_true_to(entry, latest, own))
 }
 
 // A boat and an office that list the same entries in different orders get the same tables.

@@ -1,9 +1,9 @@
-// Why a pile's entries depend only on which records it has.
+// Why a pile's entries depend only on which records it has, and are true to the reports.
 
 part of proved
 
-import /src/day { entry_is_unique, is_sound }
-import /src/pile { are_entries_of, days_of, of_day }
+import /src/day { entry_is_unique, is_entry_of, is_sound, of_revision, parts_agree }
+import /src/pile { are_entries_of, days_of }
 
 proof fn entries_are_unique(a: [Entry], from_a: [Record], b: [Entry], from_b: [Record]) {
   require are_entries_of(a, from_a), are_entries_of(b, from_b), have_same_members(from_a, from_b)
@@ -33,4 +33,22 @@ proof fn has_days_of(a: [Entry], from_a: [Record], b: [Entry], from_b: [Record])
   prove every entry in a { days_of(b).has((entry.vessel, entry.day)) } by {
     prove from_b.has(of_day(from_a, entry.vessel, entry.day)[0])
   }
+}
+
+proof fn entry_is_true(entry: Entry, report: Report, records: [Record]) {
+  require is_entry_of(entry, records), any record in records { is_part_of(record, report) }
+  require every record in records {
+    record.header.revision < report.revision or is_part_of(record, report)
+  }
+
+  claim is_true_to(entry, report, records)
+
+  current = of_revision(records, entry.revision)
+  prove records.has(current[0]) and entry.revision == report.revision
+  prove every record in current { is_part_of(record, report) }
+  prove every record in records {
+    if is_part_of(record, report) { current.has(record) }
+  }
+
+  parts_agree(entry.status, current, report.hauls)
 }

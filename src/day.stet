@@ -343,3 +343,26 @@ proof fn run_is_shared(a: [Run], b: [Run], count: Int, run: Run) {
   prove not is_in_runs(b, other.first - 1) and not is_in_runs(b, other.last + 1)
   prove other == run
 }
+
+// Records that are all cut from one list of hauls give that list, unless they leave part of it out.
+pub proof fn parts_agree(status: Status, records: [Record], hauls: [Haul]) {
+  require is_status_of(status, records), records.size > 0
+  require every record in records {
+    first = record.header.first_haul
+    0 <= first <= hauls.size - record.hauls.size
+      and record.header.haul_count == hauls.size
+      and record.hauls == hauls[first..first + record.hauls.size]
+  }
+
+  claim match status {
+    :complete(day) => day.hauls == hauls
+    :incomplete(_) => any position in 0..hauls.size {
+      every record in records { not covers(record, position) }
+    }
+    :in_conflict => false
+  }
+
+  prove hauls_agree(records) and records[0].header.haul_count == hauls.size
+
+  if status is :incomplete(day) { prove is_in_runs(day.missing, day.missing[0].first) }
+}
