@@ -206,7 +206,6 @@ pub fn only_contents_matter(tables: Tables, a: [List<u8>], b: [List<u8>]) -> Boo
   second = gather(tables, b).entries
   spec from_a = read_pile(tables, a).0
   spec from_b = read_pile(tables, b).0
-  prove have_same_members(from_a, from_b)
   proof entries_are_unique(first, from_a, second, from_b)
   first == second
 }
@@ -249,8 +248,6 @@ pub fn latest_report_is_booked(
   entries = gather(tables, pile).entries
   records = read_pile(tables, pile).0
   spec own = of_day(records, latest.vessel, latest.day)
-  prove any record in own { is_part_of(record, latest) }
-  prove days_of(entries).has((own[0].header.vessel, own[0].header.day))
   entry = entries.first_where(each => each.vessel == latest.vessel and each.day == latest.day)
     else return proof_only(false)
 

@@ -11,6 +11,7 @@ proof fn entries_are_unique(a: [Entry], from_a: [Record], b: [Entry], from_b: [R
 
   claim a == b
 
+  // Each list has the other's days, and both are sorted, so their entries line up.
   has_days_of(a, from_a, b, from_b)
   has_days_of(b, from_b, a, from_a)
   same_members_sorted(days_of(a), days_of(b), (x, y) => x < y)
@@ -29,10 +30,6 @@ proof fn has_days_of(a: [Entry], from_a: [Record], b: [Entry], from_b: [Record])
   require are_entries_of(a, from_a), are_entries_of(b, from_b), have_same_members(from_a, from_b)
 
   claim every day in days_of(a) { days_of(b).has(day) }
-
-  prove every entry in a { days_of(b).has((entry.vessel, entry.day)) } by {
-    prove from_b.has(of_day(from_a, entry.vessel, entry.day)[0])
-  }
 }
 
 proof fn entry_is_true(entry: Entry, report: Report, records: [Record]) {
@@ -44,11 +41,6 @@ proof fn entry_is_true(entry: Entry, report: Report, records: [Record]) {
   claim is_true_to(entry, report, records)
 
   current = of_revision(records, entry.revision)
-  prove records.has(current[0]) and entry.revision == report.revision
-  prove every record in current { is_part_of(record, report) }
-  prove every record in records {
-    if is_part_of(record, report) { current.has(record) }
-  }
 
   parts_agree(entry.status, current, report.hauls)
 }

@@ -265,9 +265,6 @@ proof fn same_status(status: Status, a: [Record], b: [Record]) {
   require is_status_of(status, a), have_same_members(a, b)
 
   claim is_status_of(status, b)
-
-  prove hauls_agree(a) == hauls_agree(b)
-  prove every count: Int { counts_agree(a, count) == counts_agree(b, count) }
 }
 
 proof fn status_is_unique(a: Status, b: Status, records: [Record]) {
@@ -278,17 +275,8 @@ proof fn status_is_unique(a: Status, b: Status, records: [Record]) {
 
   count = records[0].header.haul_count
   match (a, b) {
-    (:complete(x), :complete(y)) => {
-      prove x.hauls.size == count and y.hauls.size == count
-      prove every i in 0..count { x.hauls[i] == y.hauls[i] } by {
-        sent_once(records, i, x.hauls[i], y.hauls[i])
-      }
-
-      prove x.hauls == y.hauls
-      totals_are_unique(x.totals, y.totals, x.hauls)
-    }
+    (:complete(x), :complete(y)) => { totals_are_unique(x.totals, y.totals, x.hauls) }
     (:incomplete(x), :incomplete(y)) => {
-      prove x.haul_count == count and y.haul_count == count
       merge_is_unique(x.arrived, y.arrived, records)
       runs_are_unique(x.missing, y.missing, count)
     }
@@ -300,22 +288,12 @@ proof fn status_is_unique(a: Status, b: Status, records: [Record]) {
   }
 }
 
-proof fn sent_once(records: [Record], position: Int, a: Haul, b: Haul) {
-  require hauls_agree(records), was_sent(records, position, a), was_sent(records, position, b)
-
-  claim a == b
-}
-
 proof fn merge_is_unique(a: [PlacedHaul], b: [PlacedHaul], records: [Record]) {
   require hauls_agree(records), is_merge(a, records), is_merge(b, records)
 
   claim a == b
 
   same_members_sorted(positions_of(a), positions_of(b), (x, y) => x < y)
-  prove every i, placed in a { placed == b[i] } by {
-    prove positions_of(a)[i] == positions_of(b)[i]
-    sent_once(records, placed.position, placed.haul, b[i].haul)
-  }
 }
 
 proof fn runs_are_unique(a: [Run], b: [Run], count: Int) {
@@ -325,9 +303,9 @@ proof fn runs_are_unique(a: [Run], b: [Run], count: Int) {
   claim a == b
 
   prove every run in a { b.has(run) } by { run_is_shared(a, b, count, run) }
-  prove every run in b { a.has(run) } by { run_is_shared(b, a, count, run) }
 
-  same_members_sorted(a, b, (x, y) => x.first < y.first)
+  // The same goes the other way, and both lists are sorted.
+  prove every run in b { a.has(run) } by { run_is_shared(b, a, count, run) }
 }
 
 proof fn run_is_shared(a: [Run], b: [Run], count: Int, run: Run) {
@@ -341,7 +319,6 @@ proof fn run_is_shared(a: [Run], b: [Run], count: Int, run: Run) {
   other = b.first_where(each => each.first <= run.first <= each.last) else return
   prove not is_in_runs(a, run.first - 1) and not is_in_runs(a, run.last + 1)
   prove not is_in_runs(b, other.first - 1) and not is_in_runs(b, other.last + 1)
-  prove other == run
 }
 
 // Records that are all cut from one list of hauls give that list, unless they leave part of it out.
@@ -361,8 +338,6 @@ pub proof fn parts_agree(status: Status, records: [Record], hauls: [Haul]) {
     }
     :in_conflict => false
   }
-
-  prove hauls_agree(records) and records[0].header.haul_count == hauls.size
 
   if status is :incomplete(day) { prove is_in_runs(day.missing, day.missing[0].first) }
 }

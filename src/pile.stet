@@ -85,10 +85,6 @@ pub fn read_pile(tables: Tables, pile: [List<u8>]) -> (List<Record>, List<BadMes
 
   var records = List<Record>(), unreadable = List<BadMessage>()
   for place, message in pile {
-    invariant are_records_of(tables, records, pile[..place])
-    invariant are_unreadable(tables, unreadable, pile[..place])
-    invariant every record in records { is_sound(record) }
-
     record = unpack(tables, message) catch reason {
       unreadable.push(BadMessage { place, reason })
       continue

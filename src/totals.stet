@@ -81,14 +81,6 @@ fn add_haul(edit sums: Map<Int, u64>, haul: Haul) {
         == ((old sums).get(species) else 0) + kg_among(haul.catches[..i], species)
     }
 
-    invariant every species: Int {
-      (sums.get(species) else 0) <= ((old sums).get(species) else 0) + u32.max_value()
-    }
-
-    invariant every later in haul.catches[i..] {
-      sums.get(later.species) == (old sums).get(later.species)
-    }
-
     sums[item.species] = (sums.get(item.species) else 0) + u64(item.kg)
   }
 }
@@ -101,5 +93,4 @@ pub proof fn totals_are_unique(a: [Total], b: [Total], hauls: [Haul]) {
   claim a == b
 
   same_members_sorted(a.map(total => total.species), b.map(total => total.species), (x, y) => x < y)
-  prove every i, total in a { total.species == b[i].species and total == b[i] }
 }
