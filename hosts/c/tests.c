@@ -91,6 +91,43 @@ static void expect_round_trip(const catchpack_Tables *tables, catchpack_Report r
   free_report(&report);
 }
 
+// Sends a report and loses every other message. Then it sends again just what the office says is missing.
+static void expect_recovery(const catchpack_Tables *tables, const catchpack_Report *report, int64_t max_size) {
+  catchpack_U8ListListOrRefusal sent = catchpack_pack(tables, report, max_size);
+  EXPECT(sent.kind == catchpack_U8ListListOrRefusal_ok);
+  catchpack_U8List pile[99];
+  size_t size = 0;
+  for (size_t m = 0; m < sent.ok.size; m += 2) pile[size++] = sent.ok.data[m];
+
+  catchpack_Gathered before = catchpack_gather(tables, (catchpack_U8ListSlice){.data = pile, .size = size});
+  EXPECT(before.entries.size == 1);
+  catchpack_Status status = before.entries.data[0].status;
+  EXPECT(status.kind == (sent.ok.size == 1 ? catchpack_Status_complete : catchpack_Status_incomplete));
+  int64_t positions[99];
+  size_t asked = 0;
+  for (size_t i = 0; status.kind == catchpack_Status_incomplete && i < status.incomplete.missing.size; i++) {
+    catchpack_Run run = status.incomplete.missing.data[i];
+    for (int64_t position = run.first; position <= run.last; position++) positions[asked++] = position;
+  }
+
+  catchpack_U8ListListOrRefusal resent =
+      catchpack_pack_only(tables, report, max_size, (catchpack_IntSlice){.data = positions, .size = asked});
+  EXPECT(resent.kind == catchpack_U8ListListOrRefusal_ok && size + resent.ok.size == sent.ok.size);
+  for (size_t m = 0; m < resent.ok.size; m++) pile[size++] = resent.ok.data[m];
+
+  catchpack_Gathered after = catchpack_gather(tables, (catchpack_U8ListSlice){.data = pile, .size = size});
+  EXPECT(after.entries.size == 1 && after.entries.data[0].revision == report->revision);
+  EXPECT(after.entries.data[0].status.kind == catchpack_Status_complete);
+  catchpack_HaulList hauls = after.entries.data[0].status.complete.hauls;
+  EXPECT(hauls.size == report->hauls.size);
+  for (size_t i = 0; i < hauls.size; i++) EXPECT(is_same_haul(hauls.data[i], report->hauls.data[i]));
+
+  catchpack_drop_Gathered(&after);
+  catchpack_drop_U8ListList(&resent.ok);
+  catchpack_drop_Gathered(&before);
+  catchpack_drop_U8ListList(&sent.ok);
+}
+
 // Each boat has its own seed, so that one thread's data can't pass for another's.
 typedef struct {
   pthread_t thread;
@@ -104,7 +141,9 @@ static void *send_random_days(void *boat) {
   for (size_t haul_count = 0; haul_count <= sample_definition.max_hauls; haul_count++) {
     catchpack_Report report = random_report(&seed, &sample_definition, haul_count, below(&seed, 101));
     if (haul_count % 2) report.revision = (int64_t)haul_count;
-    expect_round_trip(tables, report, 50 + (int64_t)below(&seed, 291) + (report.revision ? 2 : 0));
+    int64_t max_size = 50 + (int64_t)below(&seed, 291) + (report.revision ? 2 : 0);
+    expect_recovery(tables, &report, max_size);
+    expect_round_trip(tables, report, max_size);
   }
   return NULL;
 }
