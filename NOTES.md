@@ -37,4 +37,5 @@
 - The library counts positions and places from 0. Its descriptions and the sample programs count from 1.
 - The sample boat exits with 1 if the library refuses a revision or a haul's number, 0 included. It exits with 2 for an option that it can't read, such as a run that goes backward or an option that's given twice. An empty LIST sends nothing.
 - Without `--days`, the sample office prints each message's hauls before it takes the next. If it can't write them, it names the line and exits with 2.
-- With `--days`, it still reports each unreadable line as it comes. It exits with 2 if it can't write the entries, or is given any other argument. Missing hauls and conflicts don't change how it exits.
+- With `--days`, it still reports each unreadable line as it comes. It exits with 2 if it can't write the entries. Missing hauls and conflicts don't change how it exits.
+- The sample office exits with 2 if it's given any argument but `--days`.

@@ -1,5 +1,5 @@
 # catchpack
-Packs a fishing boat's daily report into tiny satellite messages, each of which can be read if the others are lost. It's a library for programs in C. The boat and the office share tables of species, areas, gear and weight ranges, and each field is a digit of one large number, so none is rounded up to whole bits. The four hauls below take 38 bytes as one message.
+Packs a fishing boat's daily report into tiny satellite messages, each of which can be read if the others are lost, and puts each boat's day together again ashore. It's a library for programs in C. The boat and the office share tables of species, areas, gear and weight ranges, and each field is a digit of one large number, so none is rounded up to whole bits. The four hauls below take 38 bytes as one message.
 
 ## Try it
 Build the library, and the two small callers in hosts/c:
@@ -16,18 +16,33 @@ Each line of hosts/c/day.txt is a haul, as `AREA GEAR SPECIES:KG ...`. This pack
     $ dist/boat 1277 20825 30 < hosts/c/day.txt | tail -n 1 | dist/office
     vessel 1277, day 20825, haul 4 of 4: 573 6 1:12040 2:310 3:2200 5:7350 6:95 8:41 9:160
 
+With `--days`, the office prints an entry for each vessel and day when its input ends, and nothing if it's stopped before that. The boat's `--only LIST` sends again just what's missing, and `--revision N` sends a correction:
+
+    $ dist/boat 1277 20825 30 < hosts/c/day.txt | tail -n 1 > dist/pile
+    $ dist/office --days < dist/pile
+    vessel 1277, day 20825, revision 0: missing 1-3
+      haul 4 of 4: 573 6 1:12040 2:310 3:2200 5:7350 6:95 8:41 9:160
+    $ dist/boat 1277 20825 30 --only 1-3 < hosts/c/day.txt >> dist/pile
+    $ dist/office --days < dist/pile | tail -n 1
+      total: 1:20140 2:2745 3:2200 5:7350 6:95 8:41 9:160 21:38
+    $ sed s/1:3890/1:3980/ hosts/c/day.txt | dist/boat 1277 20825 30 --revision 1 >> dist/pile
+    $ dist/office --days < dist/pile | tail -n 1
+      total: 1:20230 2:2745 3:2200 5:7350 6:95 8:41 9:160 21:38
+
 ## Call it from C
 | Call | Gives | Free that with |
 |-|-|-|
 | `catchpack_Tables_new(&definition)` | checked tables, which threads may share | `catchpack_drop_Tables` |
 | `catchpack_pack(&tables, &report, max_size)` | the messages | `catchpack_drop_U8ListList` |
-| `catchpack_unpack(&tables, message)` | a record: vessel, day, hauls, and their place in the report | `catchpack_drop_Record` |
+| `catchpack_pack_only(&tables, &report, max_size, positions)` | messages with just the hauls at those positions, counted from 0 | `catchpack_drop_U8ListList` |
+| `catchpack_unpack(&tables, message)` | a record: vessel, day, revision, hauls, and their place in the report | `catchpack_drop_Record` |
+| `catchpack_gather(&tables, pile)` | an entry for each vessel and day, and the unreadable messages | `catchpack_drop_Gathered` |
 
-Each returns either `ok` or `failed`, and a failure owns no memory. dist/c/catchpack.h has the types, and a `_describe` function for each kind of failure. Leave `capacity` 0 in your own lists.
+`gather` can't fail. The others return either `ok` or `failed`, and a failure owns no memory. dist/c/catchpack.h has the types, and a `_describe` function for each kind of failure. Leave `capacity` 0 in your own lists.
 
 Running out of memory aborts the process, unless the call is inside `catchpack_TRY(&heap, …)`. **Free what such a call gives inside `catchpack_TRY` too, with the same heap,** since a bare `catchpack_drop_…` would crash. If a call does run out, everything that was made with that heap is gone, tables included.
 
-This program uses the sample tables, and builds as the two above do. Put your office's own in hosts/c/tables.c, and **give them a new version whenever they change.**
+This program uses the sample tables, and builds as the two above do. Put your office's own in hosts/c/tables.c, and **give them a new version whenever they change.** Two sets of tables with one version misread each other's messages.
 ```c
 #include <stdio.h>
 #include "tables.h"
@@ -51,8 +66,23 @@ int main(void) {
 
 The fullest day that the sample tables allow, 99 hauls of 18 species, packs or unpacks in under 10 ms. A message's time grows with the square of its size, so pass `unpack` nothing longer than your link carries.
 
+## Corrections and whole days
+A report's `revision` is 0 at first. A correction is the whole day again under a higher one, up to 99, and each of its messages takes 2 more bytes. An office with a build from before there were revisions refuses those as damaged, so update the office before the boats.
+
+`gather` takes messages from any boats and days, in any order and with any repeats. It keeps nothing between calls, so pass it all of a day's messages each time. Each entry has the highest revision in the pile, uses only that revision's messages, and has one of these statuses:
+
+| Status | It has |
+|-|-|
+| `complete` | every haul in order, and the total kilograms of each species listed |
+| `incomplete` | the number of hauls, those that arrived with their positions, and the missing positions as runs |
+| `in_conflict` | nothing, since two messages disagree about the number of hauls or about one haul. A higher revision settles it |
+
+**A report that's changed without a new revision can't always be noticed.** It's a conflict only if two messages that arrive disagree. Otherwise the day can be complete with the old hauls, the new ones or a mix. Nor can the office know of a correction whose messages were all lost or unreadable, so the earlier revision then stands.
+
+400,000 messages of the sample day gather in about 3 s, with about 350 MB. The sample office takes about 5 s, since it also reads each line as it comes, to report a bad one at once.
+
 ## A message
-It's the tables' version in LEB128, which is one byte up to 127, and then a number, highest byte first. These are the number's digits, from the lowest. A code's digit is its position among its table's sorted codes, and a ranged value's is its distance from the range's minimum.
+It's the tables' version in LEB128, which is one byte up to 127, and then a number, highest byte first. Between the two, a correction has a zero byte and then a byte for its revision, from 1 to 99. These are the number's digits, from the lowest. A code's digit is its position among its table's sorted codes, and a ranged value's is its distance from the range's minimum.
 
 | Digit | Radix |
 |-|-|
@@ -69,10 +99,10 @@ It's the tables' version in LEB128, which is one byte up to 127, and then a numb
 
 S is the number of species in the table, and L is the longest list, up to S, for which S^L ≤ 2^S. Species and weights go in order of code.
 
-`unpack` reads a record only in this one spelling. It refuses a padded version, zeros in front of the number, and a mask where a list is due, as damaged. **Bytes after the end can't be told from the number,** so if a link pads its packets, give `unpack` just the length that was sent.
+`unpack` reads a record only in this one spelling. It refuses a padded version, zeros in front of the number other than a correction's one, and a mask where a list is due, as damaged. So one stray zero after the version may be read as a correction. **Bytes after the end can't be told from the number,** so if a link pads its packets, give `unpack` just the length that was sent.
 
 ## Damaged messages
-**There's no checksum, so the link has to deliver a message intact or not at all.** A message has almost no spare values, so a damaged one is often a good message that says something else. The shorter it is, the likelier that is. The last bytes decide the vessel and the day, and a flipped bit there nearly always gets through: end the second message above with `9d` for `9c`, and its haul is booked to vessel 1278. Add two zero bytes to vessel 1277's report of no hauls on day 20837, and it's read as a haul by vessel 2300.
+**There's no checksum, so the link has to deliver a message intact or not at all.** A message has almost no spare values, so a damaged one is often a good message that says something else. The shorter it is, the likelier that is. A damaged revision can also outrank the true one. The last bytes decide the vessel and the day, and a flipped bit there nearly always gets through: end the second message above with `9d` for `9c`, and its haul is booked to vessel 1278. Add two zero bytes to vessel 1277's report of no hauls on day 20837, and it's read as a haul by vessel 2300.
 
 This is how many in 1,000 damaged messages were read as something else. For each row, hosts/c/tests.c packs 1,000 random days of trawling with the sample tables, and tries every cut and every flip of one bit after the version, and 1 to 8 zero bytes at the end. Other tables and catches will give other figures.
 
@@ -85,22 +115,33 @@ This is how many in 1,000 damaged messages were read as something else. For each
 
 ## What's proved
 For any tables and any report:
-- If a report is packed, each of its messages can be unpacked alone, and gives the vessel, the day, the number of hauls and the place of its own. Together they give each haul exactly once, with the same area, gear, species and weights. Only the order of a haul's catches may change.
-- A report is refused if it has a weight, a vessel, a day or a number of hauls out of range, an unknown code, or a species twice in one haul. The refusal names a fault that's really there, and the haul that has it.
+- If a report is packed, each of its messages can be unpacked alone, and gives the vessel, the day, the revision, the number of hauls and the place of its own. Together they give each haul exactly once, with the same area, gear, species and weights. Only the order of a haul's catches may change.
+- A report is refused if it has a weight, a vessel, a day, a revision or a number of hauls out of range, an unknown code, or a species twice in one haul. The refusal names a fault that's really there, and the haul that has it.
 - Any other report is packed, unless one haul alone, or the one message of a day with no hauls, needs more than `max_size` bytes. That refusal gives the true size, and no other split between hauls would have fitted.
 - No message is longer than `max_size`, and one ends only where the next haul wouldn't fit. No split that keeps the hauls in order takes fewer messages. That counts messages, and not their bytes in total.
-- Every message that `pack` writes or `unpack` reads has just the bytes that the table above gives for its record, as src/format.stet states it. So each haul names its species by the shorter of the list and the mask, or by the list if they tie, and no two byte strings are read as the same record.
+- `pack_only` checks the whole report as `pack` does. Beyond that, it refuses only a position that the report lacks, or a haul that was asked for and doesn't fit alone. Its messages can each be unpacked alone, and have just the hauls asked for, each once and in order. None is longer than `max_size`, neighbours share one as far as they fit, and no other way to send just those hauls takes fewer.
+- A correction's message is at most 2 bytes longer than with the same hauls at revision 0, and has a zero straight after its version.
+- Every message that `pack` or `pack_only` writes, or `unpack` reads, has just the bytes that "A message" gives for its record, as src/format.stet states it. So each haul names its species by the shorter of the list and the mask, or by the list if they tie, and no two byte strings are read as the same record.
 - A message that's marked with another version is refused with that version's number, whatever else it holds. Any other message that's refused is called damaged.
 - Whatever `unpack` returns, from any bytes, is allowed by the tables. That doesn't mean that it's what the boat sent: see Damaged messages.
 - `Tables_new` accepts a definition exactly when none of its ranges or lists is empty, and no list has a code twice. A refusal names a fault that's really there. The tables say just what the definition does, and are the same whatever the order of its lists.
-- `Tables_new`, `pack` and `unpack` always end, and never panic, given enough memory and valid C pointers and sizes.
 
-The claims are on those three functions, and in proved.stet. The proofs rely on the claims of Stet's own big numbers, LEB128 and sorting, and stop at the C interface. None of them shows that the boat and the office really have the same tables for one version.
+For any tables and any pile:
+- `gather` gives one entry for each vessel and day that a readable message names, sorted by vessel and then day. The entry has the highest revision among those messages, and uses no other.
+- A day is in conflict exactly when two of that revision's messages disagree about the number of hauls or about one haul. Otherwise it's complete if every haul has arrived, and incomplete if not.
+- A complete day has each haul once and in order, and the exact total of just the species listed, in order of code. An incomplete one has just the hauls that arrived, in order, and just the other positions as ascending runs, each as long as possible.
+- If a day's messages are all from one report or from lower revisions, and every haul of that report has arrived, the day is complete with just that report's hauls.
+- Just the unreadable messages are listed, each with its place and its true reason. Neither they, nor the order of the pile, nor a repeat changes any entry.
+
+All five calls always end, and never panic, given enough memory and valid C pointers and sizes.
+
+The claims are on those functions, and in proved.stet. The proofs rely on the claims of Stet's own big numbers, LEB128, maps and sorting, and stop at the C interface. None of them shows that the boat and the office really have the same tables for one version.
 
 ## What's only tested
 - That src/format.stet is the format that boats already use. The bytes are compared with a separate plain packer on random tables, with messages worked by hand, and with the two messages above.
 - The words of the `_describe` functions, on one example of each kind of failure.
-- How much damage gets through.
+- How much damage gets through. The figures are for first reports.
+- That `gather` takes under 10 s for 400,000 messages.
 - The C interface, threads that share tables, running out of memory, and the two callers, which test/hosts.sh builds and runs.
 
-Which fault is named when there are several is neither proved nor promised. The time for the fullest day was measured by hand.
+Which fault is named when there are several is neither proved nor promised. The other times and the memory were measured by hand. That the earlier build refuses corrections was tried by hand at each revision. It follows from the zero after the version, which that build was proved to refuse, but no test here runs it.
