@@ -142,7 +142,12 @@ export fn pack_only(
   var messages = List<List<u8>>(), first: Size = 0, stop: Size = 0
   while first < is_asked.size {
     decreases is_asked.size - first
-    invariant if first < stop { not positions.has(stop) }
+
+    // What's left of that run was all asked for, and the haul after it wasn't.
+    invariant first <= is_asked.size
+      and stop <= is_asked.size
+      and (every position in first..stop { is_asked[position] })
+      and if first < stop { not positions.has(stop) }
 
     // The messages so far have just the hauls before `first` that were asked for.
     invariant carries_only(tables, messages, sorted, max_size, positions, first)
@@ -155,6 +160,10 @@ export fn pack_only(
     if stop <= first { stop = end_of_run(is_asked, first) }
     (message, end) = fill_message(tables, sorted, first, stop, max_size)
     proof ends_after_hauls(tables, message, sorted.header(first), sorted.hauls[first..end])
+
+    // These are what `carries_only` needs of the new message. Its proof is slow without them.
+    prove first_haul_in(tables, message) == first and end_in(tables, message) == end
+    prove is_full_of(tables, message, sorted, max_size, positions)
     messages.push(message)
     first = end
   }
