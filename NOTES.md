@@ -1,7 +1,7 @@
 # Notes
 
 ## Open questions
-- **What settles a conflict at revision 99?** Only a higher revision does, and there's none. The day stays in conflict until the office leaves the wrong messages out of its pile.
+- **Should a repeated message count again in a day's traffic?** The ticket counts "the pile's messages", but rule 13 says that a repeat changes no day, and the ticket doesn't lift it. So messages with the same bytes count once. A pile can't show whether the link repeated a message or the boat paid to send it again, so in the second case the figures are below the bill. To count every copy, the owner would have to exempt traffic from rule 13.
 
 ## Rules that always hold
 1. Every weight comes back exact to the kilogram, under its own species, haul, vessel, day and revision.
@@ -17,6 +17,7 @@
 11. Each message of a correction gives its revision, is at most 2 bytes longer than at revision 0, and is refused by a build from before there were revisions.
 12. A day is complete only when every haul of its highest revision seen has arrived. It then has each exactly once, and nothing from another revision.
 13. Neither the order of arrival nor a repeated message changes a day.
+14. A day's traffic has nothing from another vessel, another day or an unreadable message.
 
 ## Other rules
 - One bad haul refuses the whole report, and nothing is sent. So does a haul that's too long for a message by itself.
@@ -27,9 +28,10 @@
 - The tables also set the range of vessels and days, and the most hauls in a day. Their bounds are 32-bit numbers, and none is negative.
 - A revision is from 0 to 99, and any other is refused. A correction is the whole day again, with any number of hauls. Its 2 extra bytes count toward the size limit, so it may be split differently, or refused where the first report fitted.
 - Hauls that are sent again go in the report's order, and neighbours share a message as far as they fit. Positions may come in any order, a repeated one counts once, and none gives no messages. One that the report lacks is refused. The whole report is checked first, but only the hauls asked for have to fit.
-- Gathering gives one entry for each vessel and day, sorted by vessel and then day, from just the messages of its highest revision. So a conflict in a lower revision doesn't matter.
-- A day is in conflict if two of those messages disagree about the number of hauls, or about one haul, even if hauls are missing too.
+- Gathering gives one entry for each vessel and day, sorted by vessel and then day. Its status, hauls and totals are from just the messages of its highest revision. So a conflict in a lower revision doesn't matter.
+- A day is in conflict if two of those messages disagree about the number of hauls, or about one haul, even if hauls are missing too. At revision 99, that stays until the office leaves the wrong messages out of its pile.
 - A complete day's totals have each species that a haul lists, even at 0 kg, in order of code.
+- Every entry has the day's traffic, whatever its status: the number of its messages at any revision, the sum of their whole lengths, and how many of those bytes are in messages below the entry's revision. Messages that differ each count in full, even where their hauls overlap.
 - An unreadable message is listed with its place in the pile and its reason, each time that it's there, and affects no day. Nothing is kept between calls.
 - A message for another version is refused with that version's number, so an office that keeps older tables can try again with the right ones.
 - A message for another version is refused as such even if its version is padded.
@@ -38,4 +40,5 @@
 - The sample boat exits with 1 if the library refuses a revision or a haul's number, 0 included. It exits with 2 for an option that it can't read, such as a run that goes backward or an option that's given twice. An empty LIST sends nothing.
 - Without `--days`, the sample office prints each message's hauls before it takes the next. If it can't write them, it names the line and exits with 2.
 - With `--days`, it still reports each unreadable line as it comes. It exits with 2 if it can't write the entries. Missing hauls and conflicts don't change how it exits.
-- The sample office exits with 2 if it's given any argument but `--days`.
+- With `--days` and `--traffic`, in either order, it ends each entry with a line for its traffic.
+- The sample office exits with 2 for `--traffic` without `--days`, an option that's given twice, or any other argument.
