@@ -6,13 +6,14 @@ import leb128
 import ./catchpack {
   Report, boundary, checked_report, is_allowed_report, is_same_report, pack, pack_only, size_of,
 }
-import ./src/day { Entry, Run, covers, have_same_members }
+import ./src/day { Entry, Run, covers, records_of }
 import ./src/format { message_for }
 import ./src/hauls { Haul, is_same_haul }
 import ./src/message { Header, Record, end_in, first_haul_in, unpack }
 import ./src/order { is_ascending }
 import ./src/pile { gather, is_readable, of_day, read_pile }
 import ./src/tables { Definition, Tables }
+import ./src/traffic { Arrival }
 
 // Each message of a packed report can be read with no other. It has the report's vessel, day,
 // revision and number of hauls, and says where its own hauls belong. Together they have each haul
@@ -238,21 +239,21 @@ pub fn latest_report_is_booked(
   pile: [List<u8>],
   latest: Report,
 ) -> ProofOnly<Bool> {
-  proved require any record in read_pile(tables, pile).0 { is_part_of(record, latest) }
-  proved require every record in of_day(read_pile(tables, pile).0, latest.vessel, latest.day) {
-    record.header.revision < latest.revision or is_part_of(record, latest)
+  proved require any arrival in read_pile(tables, pile).0 { is_part_of(arrival.record, latest) }
+  proved require every arrival in of_day(read_pile(tables, pile).0, latest.vessel, latest.day) {
+    arrival.record.header.revision < latest.revision or is_part_of(arrival.record, latest)
   }
 
   claim result
 
   entries = gather(tables, pile).entries
-  records = read_pile(tables, pile).0
-  spec own = of_day(records, latest.vessel, latest.day)
+  arrivals = read_pile(tables, pile).0
+  spec own = of_day(arrivals, latest.vessel, latest.day)
   entry = entries.first_where(each => each.vessel == latest.vessel and each.day == latest.day)
     else return proof_only(false)
 
   proof entry_is_true(entry, latest, own)
-  proof_only(is_true_to(entry, latest, own))
+  proof_only(is_true_to(entry, latest, records_of(own)))
 }
 
 // A boat and an office that list the same entries in different orders get the same tables.

@@ -1,13 +1,13 @@
-// Why a pile's entries depend only on which records it has, and are true to the reports.
+// Why a pile's entries depend only on which messages it has, and are true to the reports.
 
 part of proved
 
 import /src/day { entry_is_unique, is_entry_of, is_sound, of_revision, parts_agree }
 import /src/pile { are_entries_of, days_of }
 
-proof fn entries_are_unique(a: [Entry], from_a: [Record], b: [Entry], from_b: [Record]) {
-  require are_entries_of(a, from_a), are_entries_of(b, from_b), have_same_members(from_a, from_b)
-  require every record in from_a { is_sound(record) }
+proof fn entries_are_unique(a: [Entry], from_a: [Arrival], b: [Entry], from_b: [Arrival]) {
+  require are_entries_of(a, from_a), are_entries_of(b, from_b), is_permutation(from_a, from_b)
+  require every arrival in from_a { is_sound(arrival.record) }
 
   claim a == b
 
@@ -26,14 +26,16 @@ proof fn entries_are_unique(a: [Entry], from_a: [Record], b: [Entry], from_b: [R
   }
 }
 
-proof fn has_days_of(a: [Entry], from_a: [Record], b: [Entry], from_b: [Record]) {
-  require are_entries_of(a, from_a), are_entries_of(b, from_b), have_same_members(from_a, from_b)
+proof fn has_days_of(a: [Entry], from_a: [Arrival], b: [Entry], from_b: [Arrival]) {
+  require are_entries_of(a, from_a), are_entries_of(b, from_b), is_permutation(from_a, from_b)
 
   claim every day in days_of(a) { days_of(b).has(day) }
 }
 
-proof fn entry_is_true(entry: Entry, report: Report, records: [Record]) {
-  require is_entry_of(entry, records), any record in records { is_part_of(record, report) }
+proof fn entry_is_true(entry: Entry, report: Report, arrivals: [Arrival]) {
+  spec records = records_of(arrivals)
+
+  require is_entry_of(entry, arrivals), any record in records { is_part_of(record, report) }
   require every record in records {
     record.header.revision < report.revision or is_part_of(record, report)
   }

@@ -1,4 +1,4 @@
-// Puts one boat's day together from the records that arrived for it.
+// Puts one boat's day together from the messages that arrived for it.
 
 must only panic explicitly
 
@@ -6,9 +6,11 @@ import ./hauls { Haul }
 import ./message { Header, Record }
 import ./order { is_ascending }
 import ./totals { Total, are_totals, can_be_added, totals_are_unique, totals_of }
+import ./traffic { Arrival, Traffic, is_traffic_of, traffic_of }
 
-// What the office knows of one vessel's day, from just the highest revision that it has seen.
-pub data Entry { vessel: Int, day: Int, revision: Int, status: Status }
+// What the office knows of one vessel's day. The status is from just the highest revision that it
+// has seen, and the traffic is from them all.
+pub data Entry { vessel: Int, day: Int, revision: Int, status: Status, traffic: Traffic }
 
 pub type Status =
   | complete(CompleteDay)
@@ -109,31 +111,37 @@ pub spec fn is_status_of(status: Status, records: [Record]) -> Bool {
   }
 }
 
+pub spec fn records_of(arrivals: [Arrival]) -> [Record] { arrivals.map(arrival => arrival.record) }
+
 pub spec fn of_revision(records: [Record], revision: Int) -> [Record] {
   records.filter(record => record.header.revision == revision)
 }
 
-// Whether this is the entry for a day that has just these records.
-pub spec fn is_entry_of(entry: Entry, records: [Record]) -> Bool {
+// Whether this is the entry for a day that has just these messages.
+pub spec fn is_entry_of(entry: Entry, arrivals: [Arrival]) -> Bool {
+  records = records_of(arrivals)
   current = of_revision(records, entry.revision)
   current.size > 0
     and (every record in records { record.header.revision <= entry.revision })
     and is_status_of(entry.status, current)
+    and is_traffic_of(entry.traffic, arrivals, entry.revision)
 }
 
-// Returns the entry for records that all have one vessel and day.
-pub fn entry_of(records: [Record]) -> Entry {
-  proved require records.size > 0 and every record in records { is_sound(record) }
+// Returns the entry for different messages that all have one vessel and day.
+pub fn entry_of(arrivals: [Arrival]) -> Entry {
+  proved require arrivals.size > 0 and every arrival in arrivals { is_sound(arrival.record) }
 
-  claim is_entry_of(result, records)
-  claim any record in records {
-    record.header.vessel == result.vessel and record.header.day == result.day
+  claim is_entry_of(result, arrivals)
+  claim any arrival in arrivals {
+    arrival.record.header.vessel == result.vessel and arrival.record.header.day == result.day
   }
 
+  var records = arrivals.map(arrival => arrival.record)
   newest = records.max_by(record => record.header.revision) else panic("a day has a record")
   Header { vessel, day, revision, haul_count, .. } = newest.header
-  current = records.filter(record => record.header.revision == revision)
-  Entry { vessel, day, revision, status: status_of(current, haul_count) }
+  records.retain(record => record.header.revision == revision)
+  status = status_of(records, haul_count)
+  Entry { vessel, day, revision, status, traffic: traffic_of(arrivals, revision) }
 }
 
 // Takes the records of one revision, and the number of hauls that one of them gives.
@@ -241,18 +249,20 @@ proof fn fills_range(positions: [Int], count: Int) {
   same_members_sorted(positions, range_list(0, count), (a, b) => a < b)
 }
 
-pub spec fn have_same_members(a: [Record], b: [Record]) -> Bool {
+spec fn have_same_members(a: [Record], b: [Record]) -> Bool {
   (every record in a { b.has(record) }) and every record in b { a.has(record) }
 }
 
-// A day has only one right entry, whatever the order of its records and however they're repeated.
-pub proof fn entry_is_unique(a: Entry, from_a: [Record], b: Entry, from_b: [Record]) {
-  require is_entry_of(a, from_a), is_entry_of(b, from_b), have_same_members(from_a, from_b)
+// A day has only one right entry, whatever the order of its messages.
+pub proof fn entry_is_unique(a: Entry, for_a: [Arrival], b: Entry, for_b: [Arrival]) {
+  require is_entry_of(a, for_a), is_entry_of(b, for_b), is_permutation(for_a, for_b)
   require a.vessel == b.vessel and a.day == b.day
-  require every record in from_a { is_sound(record) }
+  require every arrival in for_a { is_sound(arrival.record) }
 
   claim a == b
 
+  from_a = records_of(for_a)
+  from_b = records_of(for_b)
   prove from_b.has(of_revision(from_a, a.revision)[0])
     and from_a.has(of_revision(from_b, b.revision)[0])
   prove a.revision == b.revision

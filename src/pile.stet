@@ -6,6 +6,7 @@ import ./day { Entry, entry_of, is_entry_of, is_sound }
 import ./message { Record, Unreadable, is_marked, says, unpack }
 import ./order { is_ascending }
 import ./tables { Tables }
+import ./traffic { Arrival }
 
 // The entries are sorted by vessel and then day, and the unreadable messages by their places.
 pub data Gathered { entries: List<Entry>, unreadable: List<BadMessage> }
@@ -18,10 +19,11 @@ pub spec fn reads_as(tables: Tables, message: [u8], record: Record) -> Bool {
   says(tables, message, record.header, record.hauls)
 }
 
-// Whether these are the records that the pile's messages are read as, in any order or number.
-pub spec fn are_records_of(tables: Tables, records: [Record], pile: [List<u8>]) -> Bool {
-  every record: Record {
-    records.has(record) == any message in pile { reads_as(tables, message, record) }
+// Whether these are the pile's readable messages, each just once and with what it's read as.
+pub spec fn are_arrivals_of(tables: Tables, arrivals: [Arrival], pile: [List<u8>]) -> Bool {
+  arrivals.all_distinct(arrival => arrival.message) and every arrival: Arrival {
+    arrivals.has(arrival)
+      == (pile.has(arrival.message) and reads_as(tables, arrival.message, arrival.record))
   }
 }
 
@@ -47,65 +49,74 @@ spec fn are_unreadable(tables: Tables, listed: [BadMessage], pile: [List<u8>]) -
     and every place, message in pile { is_readable(tables, message) or places.has(place) }
 }
 
-pub spec fn of_day(records: [Record], vessel: Int, day: Int) -> [Record] {
-  records.filter(record => (record.header.vessel, record.header.day) == (vessel, day))
+pub spec fn of_day(arrivals: [Arrival], vessel: Int, day: Int) -> [Arrival] {
+  arrivals.filter(each => (each.record.header.vessel, each.record.header.day) == (vessel, day))
 }
 
 pub spec fn days_of(entries: [Entry]) -> [(Int, Int)] {
   entries.map(entry => (entry.vessel, entry.day))
 }
 
-// Whether each vessel and day that the records name has one entry, in order, from its own records.
-pub spec fn are_entries_of(entries: [Entry], records: [Record]) -> Bool {
+// Whether each vessel and day that the messages name has one entry, in order, from just its own.
+pub spec fn are_entries_of(entries: [Entry], arrivals: [Arrival]) -> Bool {
   days = days_of(entries)
   (every j in 0..days.size {
     every i in 0..j { days[i] < days[j] }
   })
-    and (every record in records { days.has((record.header.vessel, record.header.day)) })
-    and every entry in entries { is_entry_of(entry, of_day(records, entry.vessel, entry.day)) }
+    and (every each in arrivals {
+      days.has((each.record.header.vessel, each.record.header.day))
+    })
+    and every entry in entries {
+      is_entry_of(entry, of_day(arrivals, entry.vessel, entry.day))
+    }
 }
 
-// Puts each boat's day together. The messages may be in any order, and may be repeated. Nothing is
-// kept between calls. The caller owns the result.
+// Puts each boat's day together. The messages may be in any order, and one that's repeated counts
+// once, even in the traffic. Nothing is kept between calls. The caller owns the result.
 export fn gather(tables: Tables, pile: [List<u8>]) -> Gathered {
   spec read = read_pile(tables, pile).0
-  claim are_records_of(tables, read, pile) and are_entries_of(result.entries, read)
+  claim are_arrivals_of(tables, read, pile) and are_entries_of(result.entries, read)
   claim are_unreadable(tables, result.unreadable, pile)
 
   claim never panics
   claim terminates
 
-  (records, unreadable) = read_pile(tables, pile)
-  Gathered { entries: entries_of(records), unreadable }
+  (arrivals, unreadable) = read_pile(tables, pile)
+  Gathered { entries: entries_of(arrivals), unreadable }
 }
 
-pub fn read_pile(tables: Tables, pile: [List<u8>]) -> (List<Record>, List<BadMessage>) {
-  claim are_records_of(tables, result.0, pile) and are_unreadable(tables, result.1, pile)
-  claim every record in result.0 { is_sound(record) }
+pub fn read_pile(tables: Tables, pile: [List<u8>]) -> (List<Arrival>, List<BadMessage>) {
+  claim are_arrivals_of(tables, result.0, pile) and are_unreadable(tables, result.1, pile)
+  claim every arrival in result.0 { is_sound(arrival.record) }
 
-  var records = List<Record>(), unreadable = List<BadMessage>()
+  var arrivals = List<Arrival>(), seen = Set<List<u8>>(), unreadable = List<BadMessage>()
   for place, message in pile {
+    if seen.has(message) { continue }
     record = unpack(tables, message) catch reason {
       unreadable.push(BadMessage { place, reason })
       continue
     }
 
     proof read_is_sound(tables, message, record)
-    records.push(record)
+    seen.add(message)
+    arrivals.push(Arrival { message, record })
   }
 
-  (records, unreadable)
+  (arrivals, unreadable)
 }
 
-fn entries_of(records: [Record]) -> List<Entry> {
-  proved require every record in records { is_sound(record) }
+fn entries_of(arrivals: [Arrival]) -> List<Entry> {
+  proved require every arrival in arrivals { is_sound(arrival.record) }
 
-  claim are_entries_of(result, records)
+  claim are_entries_of(result, arrivals)
 
-  days = records.group_by(record => (record.header.vessel, record.header.day))
-  prove every key, group in days { group == of_day(records, key.0, key.1) }
+  days = arrivals.group_by(each => (each.record.header.vessel, each.record.header.day))
+  prove every key, group in days { group == of_day(arrivals, key.0, key.1) }
   keys = days.keys().sorted()
-  prove every key in keys { days.has(key) and days[key] == of_day(records, key.0, key.1) }
+  prove every key in keys {
+    days.has(key) and days[key] == of_day(arrivals, key.0, key.1)
+  }
+
   entries = keys.map(key => entry_of(days[key]))
   prove every i, entry in entries {
     (entry.vessel, entry.day) == keys[i] and is_entry_of(entry, days[keys[i]])
@@ -116,7 +127,10 @@ fn entries_of(records: [Record]) -> List<Entry> {
     every i in 0..j { keys[i] < keys[j] }
   }
 
-  prove every record in records { keys.has((record.header.vessel, record.header.day)) }
+  prove every each in arrivals {
+    keys.has((each.record.header.vessel, each.record.header.day))
+  }
+
   entries
 }
 

@@ -1,6 +1,7 @@
 import /catchpack { Report, pack }
 import ./day { Run }
 import ./samples { cod, haul_of, small_tables }
+import ./traffic { Traffic }
 
 // Returns the two messages of a day with two hauls.
 fn messages_of(vessel: Int, day: Int) -> List<List<u8>> {
@@ -22,6 +23,25 @@ test "each vessel and day gets one entry of its own hauls, sorted by vessel and 
   for entry in entries {
     expect entry.status is :complete(day) and day.totals[0].kg == 2 * (entry.vessel + entry.day)
   }
+}
+
+test "a message counts once in the traffic, however often it's repeated or sent again" {
+  [first, second] = messages_of(1277, 42) else panic("the day takes two messages")
+  expect gather(small_tables(), [first, second, first, first]).entries[0].traffic
+    == Traffic { messages: 2, bytes: first.size + second.size, superseded: 0 }
+}
+
+test "a day's traffic has nothing from another vessel, another day or an unreadable message" {
+  own = messages_of(1277, 42)
+  others = each(
+    messages_of(1278, 42),
+    messages_of(1277, 43),
+    pack(small_tables(), Report { vessel: 1278, day: 42, hauls: [], revision: 1 }, 9),
+    own.map(message => concat([[8], message[1..]])),
+  )
+
+  expect gather(small_tables(), others + own).entries[0].traffic
+    == Traffic { messages: 2, bytes: own[0].size + own[1].size, superseded: 0 }
 }
 
 test "an unreadable message is listed each time, with its place and reason, and affects no day" {

@@ -8,9 +8,10 @@ import /src/hauls { Haul }
 import /src/pile { gather }
 import /src/samples { cod, haddock, halibut, haul_of, redfish, saithe, small_tables }
 import /src/totals { Total }
+import /src/traffic { Traffic }
 
-// A report, and the positions of its hauls that reached the office.
-data Delivery { report: Report, positions: List<Int> }
+// A report, the positions of its hauls that reached the office, and the messages that had them.
+data Delivery { report: Report, positions: List<Int>, messages: List<List<u8>> }
 
 fn plain_totals(hauls: [Haul]) -> List<Total> {
   catches = hauls.flat_map(haul => haul.catches)
@@ -49,6 +50,21 @@ fn plain_status(deliveries: [Delivery]) -> Status {
   :complete(CompleteDay { totals: plain_totals(hauls), hauls })
 }
 
+fn plain_traffic(deliveries: [Delivery], revision: Int) -> Traffic {
+  var traffic = Traffic { messages: 0, bytes: 0, superseded: 0 }, counted = List<List<u8>>()
+  for delivery in deliveries {
+    for message in delivery.messages {
+      if counted.has(message) { continue }
+      counted.push(message)
+      traffic.messages += 1
+      traffic.bytes += message.size
+      if delivery.report.revision < revision { traffic.superseded += message.size }
+    }
+  }
+
+  traffic
+}
+
 fn plain_entries(deliveries: [Delivery]) -> List<Entry> {
   var entries = List<Entry>()
   for vessel in [1000, 1001] {
@@ -56,7 +72,7 @@ fn plain_entries(deliveries: [Delivery]) -> List<Entry> {
       own = deliveries.filter(each => each.report.vessel == vessel and each.report.day == day)
       revision = own.map(each => each.report.revision).max() else continue
       status = plain_status(own.filter(each => each.report.revision == revision))
-      entries.push(Entry { vessel, day, revision, status })
+      entries.push(Entry { vessel, day, revision, status, traffic: plain_traffic(own, revision) })
     }
   }
 
@@ -93,7 +109,7 @@ test "gather agrees with the plain office, in any order and with any repeats" (s
         pack_only(tables, report, 14 + rng.below(10), positions)
       }
 
-      if not messages.is_empty() { deliveries.push(Delivery { report, positions }) }
+      if not messages.is_empty() { deliveries.push(Delivery { report, positions, messages }) }
       pile.append(messages)
 
       // Now and then, a skipper changes a haul and forgets to give a new revision.
