@@ -382,8 +382,8 @@ static void test_damage_figures(const catchpack_Tables *tables) {
   }
 }
 
-// A thousand vessels each send the sample day on 100 days, in two messages that both arrive twice.
-static void test_large_pile(const catchpack_Tables *tables) {
+// A thousand vessels each send the sample day on 100 days, in two messages that both arrive once or twice.
+static void test_large_pile(const catchpack_Tables *tables, int64_t first_day, bool is_repeated) {
   catchpack_Catch first[] = {{1, 4210}, {2, 960}, {21, 38}}, second[] = {{2, 1475}, {1, 3890}};
   catchpack_Catch last[] = {{1, 12040}, {2, 310}, {3, 2200}, {5, 7350}, {6, 95}, {8, 41}, {9, 160}};
   catchpack_Haul hauls[] = {{522, 6, LIST(first)}, {522, 6, LIST(second)}, {523, 6, {0}}, {573, 6, LIST(last)}};
@@ -391,18 +391,20 @@ static void test_large_pile(const catchpack_Tables *tables) {
 
   static catchpack_U8ListList sent[100000];
   static catchpack_U8List pile[4 * COUNT(sent)];
+  size_t size = 0;
   for (size_t i = 0; i < COUNT(sent); i++) {
-    catchpack_Report report = {.vessel = 1 + (int64_t)i / 100, .day = 20825 + (int64_t)i % 100, .hauls = LIST(hauls)};
+    int64_t vessel = 1 + (int64_t)i / 100, day = first_day + (int64_t)i % 100;
+    catchpack_Report report = {.vessel = vessel, .day = day, .hauls = LIST(hauls)};
     catchpack_U8ListListOrRefusal packed = catchpack_pack(tables, &report, 30);
     EXPECT(packed.kind == catchpack_U8ListListOrRefusal_ok && packed.ok.size == 2);
     sent[i] = packed.ok;
-    for (size_t k = 0; k < 4; k++) {
-      pile[4 * i + k] = (catchpack_U8List){.data = sent[i].data[k % 2].data, .size = sent[i].data[k % 2].size};
+    for (size_t k = 0; k < (is_repeated ? 4 : 2); k++) {
+      pile[size++] = (catchpack_U8List){.data = sent[i].data[k % 2].data, .size = sent[i].data[k % 2].size};
     }
   }
 
   uint64_t seed = 6;
-  for (size_t i = COUNT(pile) - 1; i > 0; i--) {
+  for (size_t i = size - 1; i > 0; i--) {
     size_t other = below(&seed, i + 1);
     catchpack_U8List message = pile[i];
     pile[i] = pile[other];
@@ -411,19 +413,20 @@ static void test_large_pile(const catchpack_Tables *tables) {
 
   // This counts the processor's time, so that other work on the machine doesn't fail the test.
   clock_t start = clock();
-  catchpack_Gathered gathered = catchpack_gather(tables, (catchpack_U8ListSlice){.data = pile, .size = COUNT(pile)});
+  catchpack_Gathered gathered = catchpack_gather(tables, (catchpack_U8ListSlice){.data = pile, .size = size});
   double seconds = (double)(clock() - start) / CLOCKS_PER_SEC;
-  printf("%zu messages were gathered in %.1f s\n", COUNT(pile), seconds);
+  printf("%zu messages were gathered in %.1f s\n", size, seconds);
   EXPECT(seconds < 10);
 
   EXPECT(gathered.unreadable.size == 0 && gathered.entries.size == COUNT(sent));
   for (size_t i = 0; i < COUNT(sent); i++) {
     catchpack_Entry entry = gathered.entries.data[i];
-    EXPECT(entry.vessel == 1 + (int64_t)i / 100 && entry.day == 20825 + (int64_t)i % 100 && entry.revision == 0);
+    EXPECT(entry.vessel == 1 + (int64_t)i / 100 && entry.day == first_day + (int64_t)i % 100 && entry.revision == 0);
     EXPECT(entry.status.kind == catchpack_Status_complete);
     catchpack_CompleteDay day = entry.status.complete;
     EXPECT(day.hauls.size == COUNT(hauls) && day.totals.size == COUNT(totals));
     EXPECT(!memcmp(day.totals.data, totals, sizeof totals));
+    EXPECT(entry.traffic.messages == 2 && entry.traffic.bytes == 43 && entry.traffic.superseded == 0);
     catchpack_drop_U8ListList(&sent[i]);
   }
   catchpack_drop_Gathered(&gathered);
@@ -453,7 +456,8 @@ int main(void) {
   test_other_versions(&tables);
   test_damage(&tables);
   test_damage_figures(&tables);
-  test_large_pile(&tables);
+  test_large_pile(&tables, 20825, true);
+  test_large_pile(&tables, 20800, false);
   test_unreadable_in_pile(&tables);
   catchpack_drop_Tables(&tables);
 }
