@@ -239,4 +239,60 @@ office: line 4: this isn't hex
 $whole_day" "printf '%s\n' '' 01 $A xy $B | ./office --days"
 check 0 '' './office --days < /dev/null'
 check 2 "office: can't write the days: Bad file descriptor" './office --days < sent 1< /dev/null'
-check 2 'office: usage: office [--days] < MESSAGES' './office --day < sent'
+for options in --day --traffic '--days --days' '--days --traffic --traffic' '--traffic --traffic' \
+  '--days --traffic --days' '--days --traffic --other'; do
+  check 2 'office: usage: office [--days [--traffic]] < MESSAGES' "./office $options < sent"
+done
+
+# traffic ENTRY COUNT BYTES SUPERSEDED MESSAGES...: the office has to give that entry for the pile, and
+# with --traffic those figures too, even for the pile backward and twice over.
+traffic() {
+  entry=$1
+  with_traffic="$entry
+  traffic: messages $2, bytes $3, superseded $4"
+  shift 4
+  days "$entry" "$@"
+  check 0 "$with_traffic" "printf '%s\\n' $* | ./office --days --traffic"
+  check 0 "$with_traffic" "printf '%s\\n' $* | ./office --traffic --days"
+  check 0 "$with_traffic" "printf '%s\\n' $* $* | sed '1!G;h;\$!d' | ./office --days --traffic"
+}
+
+# Messages that differ each count in full, even where they have the same hauls.
+traffic "$whole_day" 2 43 0 "$A" "$B"
+traffic "$whole_day" 1 38 0 "$W"
+traffic "$whole_day" 3 81 0 "$A" "$B" "$W"
+traffic "$day, revision 0: missing 1,3-4
+$haul_2" 1 12 0 0109d1be726f842d494c350c
+traffic "$whole_day" 3 50 0 0109d1be726f842d494c350c $(./boat 1277 20825 30 --only 1,3-4 < day.txt)
+
+# README.md warns that hauls sent again in the very same bytes look like a repeat.
+traffic "$whole_day" 2 43 0 "$A" "$B" "$(./boat 1277 20825 30 --only 1-3 < day.txt)"
+
+# Every lower revision is superseded, even before the highest has all arrived.
+traffic "$day, revision 1: missing 1-3
+$haul_4" 3 67 43 "$A" "$B" "$B1"
+traffic "$corrected_day" 4 90 43 "$A" "$B" "$B1" "$A1"
+traffic "$day, revision 99: complete
+  total:" 5 97 90 "$A" "$B" "$B1" "$A1" 0100636ce74fb4
+
+# A day in conflict has traffic too. At revision 99, only leaving the wrong message out settles it.
+traffic "$day, revision 0: in conflict" 3 64 0 "$A" "$B" "$X"
+traffic "$corrected_day" 5 111 64 "$A" "$B" "$X" "$A1" "$B1"
+W99=$(./boat 1277 20825 340 --revision 99 < day.txt)
+traffic "$day, revision 99: in conflict" 4 94 47 "$W99" 0100636ce74fb4 "$A1" "$B1"
+traffic "$(echo "$whole_day" | sed 's/revision 0/revision 99/')" 3 87 47 "$W99" "$A1" "$B1"
+
+# Each day has only its own traffic, and unreadable lines count toward none.
+check 1 "office: line 2: the message needs version 2 of the tables
+office: line 3: the message is damaged
+vessel 99, day 20826, revision 0: complete
+  total:
+  traffic: messages 1, bytes 5, superseded 0
+$day, revision 0: missing 4
+$haul_1
+$haul_2
+$haul_3
+  traffic: messages 1, bytes 21, superseded 0" \
+  "printf '%s\n' $A 02${B#01} 01 016ce77229 | ./office --days --traffic"
+check 0 '' './office --days --traffic < /dev/null'
+check 0 '' './office --traffic --days < /dev/null'

@@ -1,6 +1,6 @@
 // The program ashore. It reads messages in hex, one on each line and in any order, and prints their
-// hauls. With --days, it instead prints each boat's day when its input ends. A message that it can't
-// read is reported, and doesn't stop the others.
+// hauls. With --days, it instead prints each boat's day when its input ends, and --traffic adds what
+// each took to send. A message that it can't read is reported, and doesn't stop the others.
 #include <ctype.h>
 #include <errno.h>
 #include <inttypes.h>
@@ -86,6 +86,11 @@ static void print_entry(const catchpack_Entry *entry) {
   }
 }
 
+static void print_traffic(catchpack_Traffic traffic) {
+  printf("  traffic: messages %" PRId64 ", bytes %" PRId64 ", superseded %" PRId64 "\n", traffic.messages,
+         traffic.bytes, traffic.superseded);
+}
+
 // The messages that are kept for --days.
 typedef struct {
   catchpack_U8List *messages;
@@ -111,10 +116,13 @@ static void keep(Pile *pile, catchpack_Bytes message) {
 }
 
 // Prints the pile's entries, and frees it. Its messages have all been read once, so none is unreadable.
-static void print_days(const catchpack_Tables *tables, Pile *pile) {
+static void print_days(const catchpack_Tables *tables, Pile *pile, bool wants_traffic) {
   catchpack_Gathered gathered =
       catchpack_gather(tables, (catchpack_U8ListSlice){.data = pile->messages, .size = pile->size});
-  for (size_t i = 0; i < gathered.entries.size; i++) print_entry(&gathered.entries.data[i]);
+  for (size_t i = 0; i < gathered.entries.size; i++) {
+    print_entry(&gathered.entries.data[i]);
+    if (wants_traffic) print_traffic(gathered.entries.data[i].traffic);
+  }
   if (fflush(stdout) || ferror(stdout)) {
     perror("office: can't write the days");
     exit(2);
@@ -149,10 +157,19 @@ static bool receive(const catchpack_Tables *tables, Pile *pile, const char *wher
   return true;
 }
 
+static bool has_option(int argc, char **argv, const char *option) {
+  for (int i = 1; i < argc; i++) {
+    if (!strcmp(argv[i], option)) return true;
+  }
+  return false;
+}
+
 int main(int argc, char **argv) {
-  bool wants_days = argc == 2 && !strcmp(argv[1], "--days");
-  if (argc > 1 && !wants_days) {
-    fputs("office: usage: office [--days] < MESSAGES\n", stderr);
+  bool wants_days = has_option(argc, argv, "--days"), wants_traffic = has_option(argc, argv, "--traffic");
+
+  // Any argument beyond one for each of those is unknown or repeated.
+  if (argc > 1 + wants_days + wants_traffic || (wants_traffic && !wants_days)) {
+    fputs("office: usage: office [--days [--traffic]] < MESSAGES\n", stderr);
     return 2;
   }
 
@@ -178,7 +195,7 @@ int main(int argc, char **argv) {
     status = 2;
   }
 
-  if (wants_days) print_days(&tables, &pile);
+  if (wants_days) print_days(&tables, &pile, wants_traffic);
   free(line);
   catchpack_drop_Tables(&tables);
   return status;
