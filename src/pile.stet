@@ -91,6 +91,12 @@ pub fn read_pile(tables: Tables, pile: [List<u8>]) -> (List<Arrival>, List<BadMe
 
   var arrivals = List<Arrival>(), seen = Set<List<u8>>(), unreadable = List<BadMessage>()
   for place, message in pile {
+    invariant are_arrivals_of(tables, arrivals, pile[..place])
+    invariant are_unreadable(tables, unreadable, pile[..place])
+    invariant every bytes: List<u8> {
+      seen.has(bytes) == any arrival in arrivals { arrival.message == bytes }
+    }
+
     if seen.has(message) { continue }
     record = unpack(tables, message) catch reason {
       unreadable.push(BadMessage { place, reason })
