@@ -11,7 +11,7 @@ import ./src/format { message_for }
 import ./src/hauls { Haul, is_same_haul }
 import ./src/message { Header, Record, end_in, first_haul_in, unpack }
 import ./src/order { is_ascending }
-import ./src/pile { gather, is_readable, of_day, read_pile }
+import ./src/pile { gather, is_readable, of_day, read_pile, reads_as }
 import ./src/tables { Definition, Tables }
 import ./src/traffic { Arrival }
 
@@ -209,6 +209,43 @@ pub fn only_contents_matter(tables: Tables, a: [List<u8>], b: [List<u8>]) -> Boo
   spec from_b = read_pile(tables, b).0
   proof entries_are_unique(first, from_a, second, from_b)
   first == second
+}
+
+// Whether a message can be read, and names this vessel and day.
+spec fn is_for(tables: Tables, message: [u8], vessel: Int, day: Int) -> Bool {
+  any record: Record {
+    reads_as(tables, message, record)
+      and record.header.vessel == vessel
+      and record.header.day == day
+  }
+}
+
+// A boat is never shown traffic that isn't its own. Whatever two piles have from other vessels,
+// from other days or that's unreadable, a day with the same messages in both has the same traffic.
+pub fn others_cost_nothing(
+  tables: Tables,
+  a: [List<u8>],
+  b: [List<u8>],
+  vessel: Int,
+  day: Int,
+) -> Bool {
+  proved require every message in a { b.has(message) or not is_for(tables, message, vessel, day) }
+  proved require every message in b { a.has(message) or not is_for(tables, message, vessel, day) }
+
+  claim result
+
+  spec from_a = read_pile(tables, a).0
+  spec from_b = read_pile(tables, b).0
+  proof same_arrivals(tables, a, from_a, b, from_b, vessel, day)
+
+  in_a = gather(tables, a).entries
+  in_b = gather(tables, b).entries
+  first = in_a.first_where(each => each.vessel == vessel and each.day == day) else return true
+  prove from_b.has(of_day(from_a, vessel, day)[0])
+  prove days_of(in_b).has((vessel, day))
+  second = in_b.first_where(each => each.vessel == vessel and each.day == day) else return false
+  proof entry_is_unique(first, of_day(from_a, vessel, day), second, of_day(from_b, vessel, day))
+  first.traffic == second.traffic
 }
 
 // Whether a record has this report's header, and some of its hauls in their places.

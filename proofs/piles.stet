@@ -3,7 +3,7 @@
 part of proved
 
 import /src/day { entry_is_unique, is_entry_of, is_sound, of_revision, parts_agree }
-import /src/pile { are_entries_of, days_of }
+import /src/pile { are_arrivals_of, are_entries_of, days_of }
 
 proof fn entries_are_unique(a: [Entry], from_a: [Arrival], b: [Entry], from_b: [Arrival]) {
   require are_entries_of(a, from_a), are_entries_of(b, from_b), is_permutation(from_a, from_b)
@@ -30,6 +30,37 @@ proof fn has_days_of(a: [Entry], from_a: [Arrival], b: [Entry], from_b: [Arrival
   require are_entries_of(a, from_a), are_entries_of(b, from_b), is_permutation(from_a, from_b)
 
   claim every day in days_of(a) { days_of(b).has(day) }
+}
+
+proof fn same_arrivals(
+  tables: Tables,
+  a: [List<u8>],
+  from_a: [Arrival],
+  b: [List<u8>],
+  from_b: [Arrival],
+  vessel: Int,
+  day: Int,
+) {
+  require are_arrivals_of(tables, from_a, a), are_arrivals_of(tables, from_b, b)
+  require every message in a { b.has(message) or not is_for(tables, message, vessel, day) }
+  require every message in b { a.has(message) or not is_for(tables, message, vessel, day) }
+
+  spec own_a = of_day(from_a, vessel, day)
+  spec own_b = of_day(from_b, vessel, day)
+  claim is_permutation(own_a, own_b)
+
+  prove every arrival in own_a {
+    is_for(tables, arrival.message, vessel, day) and from_b.has(arrival)
+  }
+
+  prove every arrival in own_b {
+    is_for(tables, arrival.message, vessel, day) and from_a.has(arrival)
+  }
+
+  prove every arrival in own_a { own_b.has(arrival) }
+  prove every arrival in own_b { own_a.has(arrival) }
+  prove own_a.all_distinct(arrival => arrival.message)
+    and own_b.all_distinct(arrival => arrival.message)
 }
 
 proof fn entry_is_true(entry: Entry, report: Report, arrivals: [Arrival]) {
