@@ -16,7 +16,6 @@ proof fn entries_are_unique(a: [Entry], from_a: [Arrival], b: [Entry], from_b: [
   has_days_of(b, from_b, a, from_a)
   same_members_sorted(days_of(a), days_of(b), (x, y) => x < y)
   prove every i, entry in a { entry == b[i] } by {
-    prove days_of(a)[i] == days_of(b)[i]
     entry_is_unique(
       entry,
       of_day(from_a, entry.vessel, entry.day),
@@ -49,14 +48,17 @@ proof fn same_arrivals(
   spec own_b = of_day(from_b, vessel, day)
   claim is_permutation(own_a, own_b)
 
+  // A message for this day in one pile is also in the other.
   prove every arrival in own_a {
     is_for(tables, arrival.message, vessel, day) and from_b.has(arrival)
   }
 
+  // The same goes the other way.
   prove every arrival in own_b {
     is_for(tables, arrival.message, vessel, day) and from_a.has(arrival)
   }
 
+  // So the two lists have the same members, and neither has a repeat.
   prove every arrival in own_a { own_b.has(arrival) }
   prove every arrival in own_b { own_a.has(arrival) }
   prove own_a.all_distinct(arrival => arrival.message)
