@@ -136,11 +136,14 @@ pub fn entry_of(arrivals: [Arrival]) -> Entry {
     arrival.record.header.vessel == result.vessel and arrival.record.header.day == result.day
   }
 
-  var records = arrivals.map(arrival => arrival.record)
-  newest = records.max_by(record => record.header.revision) else panic("a day has a record")
-  Header { vessel, day, revision, haul_count, .. } = newest.header
-  records.retain(record => record.header.revision == revision)
-  status = status_of(records, haul_count)
+  newest = arrivals.max_by(each => each.record.header.revision) else panic("a day has a record")
+  Header { vessel, day, revision, haul_count, .. } = newest.record.header
+  current = arrivals.filter_map(each => {
+    if each.record.header.revision == revision { each.record } else { none }
+  })
+
+  prove current == of_revision(records_of(arrivals), revision)
+  status = status_of(current, haul_count)
   Entry { vessel, day, revision, status, traffic: traffic_of(arrivals, revision) }
 }
 
