@@ -29,6 +29,11 @@ With `--days`, the office prints an entry for each vessel and day when its input
     $ dist/office --days < dist/pile | tail -n 1
       total: 1:20230 2:2745 3:2200 5:7350 6:95 8:41 9:160 21:38
 
+With `--traffic` as well, each entry ends with what the day took to send:
+
+    $ dist/office --days --traffic < dist/pile | tail -n 1
+      traffic: messages 4, bytes 90, superseded 43
+
 ## Call it from C
 | Call | Gives | Free that with |
 |-|-|-|
@@ -36,7 +41,7 @@ With `--days`, the office prints an entry for each vessel and day when its input
 | `catchpack_pack(&tables, &report, max_size)` | the messages | `catchpack_drop_U8ListList` |
 | `catchpack_pack_only(&tables, &report, max_size, positions)` | messages with just the hauls at those positions, counted from 0 | `catchpack_drop_U8ListList` |
 | `catchpack_unpack(&tables, message)` | a record: vessel, day, revision, hauls, and their place in the report | `catchpack_drop_Record` |
-| `catchpack_gather(&tables, pile)` | an entry for each vessel and day, and the unreadable messages | `catchpack_drop_Gathered` |
+| `catchpack_gather(&tables, pile)` | an entry for each vessel and day, with its status and traffic, and the unreadable messages | `catchpack_drop_Gathered` |
 
 `gather` can't fail. The others return either `ok` or `failed`, and a failure owns no memory. dist/c/catchpack.h has the types, and a `_describe` function for each kind of failure. Leave `capacity` 0 in your own lists.
 
@@ -69,7 +74,7 @@ The fullest day that the sample tables allow, 99 hauls of 18 species, packs or u
 ## Corrections and whole days
 A report's `revision` is 0 at first. A correction is the whole day again under a higher one, up to 99, and each of its messages takes 2 more bytes. An office with a build from before there were revisions refuses those as damaged, so update the office before the boats.
 
-`gather` takes messages from any boats and days, in any order and with any repeats. It keeps nothing between calls, so pass it all of a day's messages each time. Each entry has the highest revision in the pile, uses only that revision's messages, and has one of these statuses:
+`gather` takes messages from any boats and days, in any order and with any repeats. It keeps nothing between calls, so pass it all of a day's messages each time. Each entry has the day's highest revision in the pile, and one of these statuses, from only that revision's messages:
 
 | Status | It has |
 |-|-|
@@ -77,9 +82,24 @@ A report's `revision` is 0 at first. A correction is the whole day again under a
 | `incomplete` | the number of hauls, those that arrived with their positions, and the missing positions as runs |
 | `in_conflict` | nothing, since two messages disagree about the number of hauls or about one haul. A higher revision settles it |
 
+**A conflict at revision 99 stays until the office leaves the wrong messages out of its pile,** since there's no higher revision to settle it.
+
 **A report that's changed without a new revision can't always be noticed.** It's a conflict only if two messages that arrive disagree. Otherwise the day can be complete with the old hauls, the new ones or a mix. Nor can the office know of a correction whose messages were all lost or unreadable, so the earlier revision then stands.
 
-400,000 messages of the sample day gather in about 3 s, with about 350 MB. The sample office takes about 5 s, since it also reads each line as it comes, to report a bad one at once.
+100,000 sample days in 200,000 messages gather in about 1.5 s, with about 250 MB, and it's much the same if each message arrives twice. The sample office takes 2 to 4 s, since it also reads each line as it comes, to report a bad one at once.
+
+## Traffic
+Whatever its status, an entry's `traffic` has three figures:
+
+| Figure | It's |
+|-|-|
+| `messages` | how many different messages the pile has for that vessel and day, at any revision |
+| `bytes` | the sum of their whole lengths, version included |
+| `superseded` | how many of those bytes are in messages below the entry's revision |
+
+A message that sends hauls again counts in full, even where its hauls overlap another's. An unreadable one counts toward no day.
+
+**Messages with the same bytes count once,** since a repeat never changes a day. That goes for a link that delivers one twice, and for a boat that sends the very same message again, which look alike in a pile. So a boat's bill can be higher than its traffic, as it is when messages are lost.
 
 ## A message
 It's the tables' version in LEB128, which is one byte up to 127, and then a number, highest byte first. Between the two, a correction has a zero byte and then a byte for its revision, from 1 to 99. These are the number's digits, from the lowest. A code's digit is its position among its table's sorted codes, and a ranged value's is its distance from the range's minimum.
@@ -127,21 +147,22 @@ For any tables and any report:
 - `Tables_new` accepts a definition exactly when none of its ranges or lists is empty, and no list has a code twice. A refusal names a fault that's really there. The tables say just what the definition does, and are the same whatever the order of its lists.
 
 For any tables and any pile:
-- `gather` gives one entry for each vessel and day that a readable message names, sorted by vessel and then day. The entry has the highest revision among those messages, and uses no other.
+- `gather` gives one entry for each vessel and day that a readable message names, sorted by vessel and then day. The entry has the highest revision among those messages, and its status, hauls and totals use no other.
 - A day is in conflict exactly when two of that revision's messages disagree about the number of hauls or about one haul. Otherwise it's complete if every haul has arrived, and incomplete if not.
 - A complete day has each haul once and in order, and the exact total of just the species listed, in order of code. An incomplete one has just the hauls that arrived, in order, and just the other positions as ascending runs, each as long as possible.
 - If a day's messages are all from one report or from lower revisions, and every haul of that report has arrived, the day is complete with just that report's hauls.
-- Just the unreadable messages are listed, each with its place and its true reason. Neither they, nor the order of the pile, nor a repeat changes any entry.
+- An entry's traffic has the exact number of different readable messages for its vessel and day, the sum of their lengths, and that sum for those below its revision. No message from another vessel or day changes it.
+- Just the unreadable messages are listed, each with its place and its true reason. Neither they, nor the order of the pile, nor a repeat changes any entry, even in its traffic.
 
 All five calls always end, and never panic, given enough memory and valid C pointers and sizes.
 
-The claims are on those functions, and in proved.stet. The proofs rely on the claims of Stet's own big numbers, LEB128, maps and sorting, and stop at the C interface. None of them shows that the boat and the office really have the same tables for one version.
+The claims are on those functions, and in proved.stet. The proofs rely on the claims of Stet's own big numbers, LEB128, maps, sets and sorting, and stop at the C interface. None of them shows that the boat and the office really have the same tables for one version.
 
 ## What's only tested
 - That src/format.stet is the format that boats already use. The bytes are compared with a separate plain packer on random tables, with messages worked by hand, and with the two messages above.
 - The words of the `_describe` functions, on one example of each kind of failure.
 - How much damage gets through. The figures are for first reports.
-- That `gather` takes under 10 s for 400,000 messages.
+- That `gather` takes under 10 s for 200,000 messages, or for 400,000 when each arrives twice.
 - The C interface, threads that share tables, running out of memory, and the two callers, which test/hosts.sh builds and runs.
 
 Which fault is named when there are several is neither proved nor promised. The other times and the memory were measured by hand. That the earlier build refuses corrections was tried by hand at each revision. It follows from the zero after the version, which that build was proved to refuse, but no test here runs it.
