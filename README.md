@@ -72,7 +72,7 @@ int main(void) {
 The fullest day that the sample tables allow, 99 hauls of 18 species, packs or unpacks in under 10 ms. A message's time grows with the square of its size, so pass `unpack` nothing longer than your link carries.
 
 ## Corrections and whole days
-A report's `revision` is 0 at first. A correction is the whole day again under a higher one, up to 99, and each of its messages takes 2 more bytes. An office with a build from before there were revisions refuses those as damaged, so update the office before the boats.
+A report's `revision` is 0 at first. A correction is the whole day again under a higher one, up to 99, and each of its messages takes 2 more bytes. **Update the office before the boats.** The last build from before there were revisions refuses a correction as damaged. The very first build (any before commit 98f928f) reads a few in 1,000 as hauls that nobody made.
 
 `gather` takes messages from any boats and days, in any order and with any repeats. It keeps nothing between calls, so pass it all of a day's messages each time. Each entry has the day's highest revision in the pile, and one of these statuses, from only that revision's messages:
 
@@ -134,29 +134,44 @@ This is how many in 1,000 damaged messages were read as something else. For each
 | none | 30 | 0 | 13 | 732 | 1,000 |
 
 ## What's proved
-For any tables and any report:
-- If a report is packed, each of its messages can be unpacked alone, and gives the vessel, the day, the revision, the number of hauls and the place of its own. Together they give each haul exactly once, with the same area, gear, species and weights. Only the order of a haul's catches may change.
-- A report is refused if it has a weight, a vessel, a day, a revision or a number of hauls out of range, an unknown code, or a species twice in one haul. The refusal names a fault that's really there, and the haul that has it.
-- Any other report is packed, unless one haul alone, or the one message of a day with no hauls, needs more than `max_size` bytes. That refusal gives the true size, and no other split between hauls would have fitted.
-- No message is longer than `max_size`, and one ends only where the next haul wouldn't fit. No split that keeps the hauls in order takes fewer messages. That counts messages, and not their bytes in total.
-- `pack_only` checks the whole report as `pack` does. Beyond that, it refuses only a position that the report lacks, or a haul that was asked for and doesn't fit alone. Its messages can each be unpacked alone, and have just the hauls asked for, each once and in order. None is longer than `max_size`, neighbours share one as far as they fit, and no other way to send just those hauls takes fewer.
-- A correction's message is at most 2 bytes longer than with the same hauls at revision 0, and has a zero straight after its version.
-- Every message that `pack` or `pack_only` writes, or `unpack` reads, has just the bytes that "A message" gives for its record, as src/format.stet states it. So each haul names its species by the shorter of the list and the mask, or by the list if they tie, and no two byte strings are read as the same record.
+These hold for any tables, any report and any pile. **They're about what messages say, which may not be what the boat caught.** Nothing proves that a message arrived intact, that the boat and the office have the same tables for one version, or that a changed report got a new revision.
+
+Tables:
+- `Tables_new` accepts a definition exactly when none of its ranges or lists is empty, and no list has a code twice. A refusal names a fault that's really there.
+- The tables say just what the definition does, whatever the order of its lists.
+
+Packing:
+- Each message can be unpacked alone. It gives the vessel, the day, the revision, the day's number of hauls, and where its own hauls belong.
+- Together, a report's messages give each haul exactly once, with the same area, gear, species and weights. Only the order of a haul's catches may change.
+- A report is refused if it has an unknown code or a species twice in one haul, or if a weight, the vessel, the day, the revision or the number of hauls is out of range. The refusal names a fault that's really there, and the haul if it's in one.
+- Any other report is packed, unless one haul alone, or a day with no hauls, needs more than `max_size` bytes. That refusal gives the size that's needed, and no other split between hauls would have fitted.
+- No message is longer than `max_size`, and each takes as many hauls as fit. No split that keeps the hauls in order takes fewer messages, though one may take fewer bytes.
+- A correction's message is at most 2 bytes longer than a first report's with the same hauls, and has a zero straight after its version.
+
+Sending again:
+- `pack_only` checks the whole report against the tables, as `pack` does. Beyond that, it refuses only a position that the report lacks, or a haul that was asked for and doesn't fit alone.
+- Its messages have just the hauls asked for, each once and in order. Each message can be unpacked alone, and is no longer than `max_size`.
+- Neighbouring hauls share a message as far as they fit, and no other way to send just those hauls takes fewer messages.
+
+Messages:
+- Every message that's written or read has just the bytes that "A message" describes, as src/format.stet states them. So no two different messages are read as the same record.
+- Each haul names its species by the shorter of the list and the mask, or by the list if they tie.
 - A message that's marked with another version is refused with that version's number, whatever else it holds. Any other message that's refused is called damaged.
-- Whatever `unpack` returns, from any bytes, is allowed by the tables. That doesn't mean that it's what the boat sent: see Damaged messages.
-- `Tables_new` accepts a definition exactly when none of its ranges or lists is empty, and no list has a code twice. A refusal names a fault that's really there. The tables say just what the definition does, and are the same whatever the order of its lists.
+- Whatever `unpack` returns, from any bytes, is allowed by the tables.
 
-For any tables and any pile:
-- `gather` gives one entry for each vessel and day that a readable message names, sorted by vessel and then day. The entry has the highest revision among those messages, and its status, hauls and totals use no other.
+Gathering:
+- There's one entry for each vessel and day that a readable message names, sorted by vessel and then day. It has the highest revision among those messages. Its status, hauls and totals come from that revision alone.
 - A day is in conflict exactly when two of that revision's messages disagree about the number of hauls or about one haul. Otherwise it's complete if every haul has arrived, and incomplete if not.
-- A complete day has each haul once and in order, and the exact total of just the species listed, in order of code. An incomplete one has just the hauls that arrived, in order, and just the other positions as ascending runs, each as long as possible.
-- If a day's messages are all from one report or from lower revisions, and every haul of that report has arrived, the day is complete with just that report's hauls.
-- An entry's traffic has the exact number of different readable messages for its vessel and day, the sum of their lengths, and that sum for those below its revision. No message from another vessel or day changes it.
-- Just the unreadable messages are listed, each with its place and its true reason. Neither they, nor the order of the pile, nor a repeat changes any entry, even in its traffic.
+- A complete day has each haul once and in order. It has an exact total for just the species that its hauls list, in order of code.
+- An incomplete day has just the hauls that arrived, in order. It lists all the other positions as missing, in ascending runs that are as long as possible.
+- Once every haul of a boat's latest report has arrived, the day is complete with just those hauls, provided that the day's other messages are from lower revisions.
+- The three traffic figures are exact for the day's readable messages, where copies with the same bytes count as one. Other vessels and days never change them.
+- Each unreadable message is listed with its place and its true reason, and no other is listed.
+- No entry, even in its traffic, is changed by an unreadable message, a repeat or the order of the pile.
 
-All five calls always end, and never panic, given enough memory and valid C pointers and sizes.
+`Tables_new`, `pack`, `pack_only`, `unpack` and `gather` always end and never panic, given enough memory and valid C pointers and sizes.
 
-The claims are on those functions, and in proved.stet. The proofs rely on the claims of Stet's own big numbers, LEB128, maps, sets and sorting, and stop at the C interface. None of them shows that the boat and the office really have the same tables for one version.
+The claims are on those functions, and in proved.stet. The proofs rely on the claims of Stet's own big numbers, LEB128, maps, sets and sorting, and stop at the C interface.
 
 ## What's only tested
 - That src/format.stet is the format that boats already use. The bytes are compared with a separate plain packer on random tables, with messages worked by hand, and with the two messages above.
@@ -165,4 +180,4 @@ The claims are on those functions, and in proved.stet. The proofs rely on the cl
 - That `gather` takes under 10 s for 200,000 messages, or for 400,000 when each arrives twice.
 - The C interface, threads that share tables, running out of memory, and the two callers, which test/hosts.sh builds and runs.
 
-Which fault is named when there are several is neither proved nor promised. The other times and the memory were measured by hand. That the earlier build refuses corrections was tried by hand at each revision. It follows from the zero after the version, which that build was proved to refuse, but no test here runs it.
+Which fault is named when there are several is neither proved nor promised. The other times and the memory were measured by hand. What older builds do with a correction was tried by hand, and no test here runs them. The last one from before revisions was proved to refuse a zero after the version, but the very first wasn't: see Corrections and whole days.
