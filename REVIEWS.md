@@ -22,3 +22,25 @@ These were settled by earlier tickets, and still behave as README.md warns:
 - **A change with no new revision.** Haul 1 changed in one sending and haul 4 in another, with one message of each lost, gives a complete day that the boat never reported.
 - **Changed tables with the same version.** Moving the range of days on by a year books A and B to day 21190.
 - **A conflict at revision 99** stays while both messages are in the pile.
+
+## 2027-01-07, at 0c73724
+**No bug was found.** This review looked where the one above didn't. That one's points for the owner are all still open.
+
+### What was tried
+All of it went through C, on the build that README.md's `stet release` makes.
+- **Who owns the memory.** Nine threads on 128 KB stacks ran 27,000 days through all five calls, with no heap, a NULL one or one each. Inputs were read-only, lay against unreadable pages, and were unmapped before the results were read. Empty lists were NULL, and the library's own results were passed back in. Every answer was right, and each heap ended empty. Shorter runs passed under valgrind, and with `-O0`, `-flto` and `-static`.
+- **Old builds at sea.** On 1,500 random first reports, the boats and offices of 67fa46d, c56e614 and e241ed5 gave the same bytes, refusals and hauls as today's.
+- **Recovering from losses.** 349 days, with up to four revisions each, went over a link that lost 4 messages in 10. The office's own `missing` lists drove `--only` until every day was complete, with the right hauls and totals. The messages and bytes in the traffic added up to the pile's different messages, and each round's entries matched the build from before traffic.
+- **Large tables and messages.** With 100,000 species and a million areas, a day of 99 hauls packed in 0.2 s. Lists and masks came back right on either side of their boundary at 13,000 species. One message's time grows with its square, as README.md says: 149 KB took 9 s to gather. 10 MB of junk was refused in 1.4 s.
+- **Large piles.** 200,000 messages took under 2 s with vessels equal to days, with 100 revisions of each day, with nearly all unreadable, and inside `catchpack_TRY`. Eight gathers in a row barely added memory. A year of 1,000 boats, at six hauls a day, took 8 s and 1.3 GB.
+- **The sample programs** got closed input, input that failed in the middle of a line, and lines that end in just CR. Each was reported. README.md's commands print what it shows, and its C program runs.
+
+### For the owner to decide
+Both are in the sample boat, and not in the library. Nothing promises otherwise, so they aren't called bugs.
+
+1. **Should the boat send a file of hauls that was cut short?** `head -c -2 hosts/c/day.txt | dist/boat 1277 20825 30` exits with 0, and the office books a complete day with 16 kg of species 9 in place of 160. The only sign is that the last line has no newline, which a file typed by hand may lack too. If the input is cut to nothing, as in `cat nofile | dist/boat 1277 20825 30 --revision 1`, the boat sends a correction with no hauls, and that replaces the whole day. README.md warns of neither.
+2. **May several boats write to one pile at once?** Take 99 copies of day.txt's last line, which give 4,653 bytes of output at a limit of 30. With vessels 1277 and 1278 both running `>> pile` at once, 34 of 300 runs had lines torn and mixed. In one, the office reported two lines as not hex, and vessel 1277 as `missing 1,88`, so the loss showed and could be sent again. Days of 88 and 2,253 bytes never tore in 300 runs each.
+
+Two slips in wording, which lose nothing:
+- If the boat's input fails in the middle of a line, as when a socket is reset after `522 6 1:42`, it rightly sends nothing and exits with 2. But it says `can't read the hauls: Success`.
+- NOTES.md says that a message for another version is refused as such even if its version is padded. That holds for a version of up to 10 bytes. With 11, as in `82808080808080808080002dff`, it's refused as damaged.
