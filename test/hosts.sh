@@ -296,3 +296,21 @@ $haul_3
   "printf '%s\n' $A 02${B#01} 01 016ce77229 | ./office --days --traffic"
 check 0 '' './office --days --traffic < /dev/null'
 check 0 '' './office --traffic --days < /dev/null'
+
+# The boat sends nothing if its last line is cut short.
+cut_short='boat: the last line is cut short'
+for input in 'head -c -1 day.txt' 'head -c -2 day.txt' '(cat day.txt; printf "522 6 1:")'; do
+  check 2 "$cut_short" "$input | ./boat 1277 20825 30"
+  check 2 "$cut_short" "$input | ./boat 1277 20825 30 --only 1"
+done
+
+# CR LF ends a line, and a blank one needs no end.
+check 0 "$(cat sent)" 'sed "s/$/\r/" day.txt | ./boat 1277 20825 30'
+check 0 "$(cat sent)" '(cat day.txt; printf "  ") | ./boat 1277 20825 30'
+
+# README.md warns that a file that's cut at the end of a line looks like a shorter day.
+check 0 "$day, revision 0: complete
+  haul 1 of 3: 522 6 1:4210 2:960 21:38
+  haul 2 of 3: 522 6 1:3890 2:1475
+  haul 3 of 3: 523 6
+  total: 1:8100 2:2435 21:38" 'head -n 3 day.txt | ./boat 1277 20825 30 | ./office --days'
