@@ -297,8 +297,40 @@ $haul_3
 check 0 '' './office --days --traffic < /dev/null'
 check 0 '' './office --traffic --days < /dev/null'
 
-# The boat sends nothing if its last line is cut short.
+# at_every_cut FILE TEST: runs the test on each start of the file, which it finds in `start`. That
+# has $ended whole lines, and then $rest bytes that aren't blank.
+at_every_cut() {
+  for size in $(seq "$(wc -c < "$1")"); do
+    head -c "$size" "$1" > start
+    ended=$(wc -l < start)
+    rest=$(tail -n +$((ended + 1)) start | tr -d ' \t\r' | wc -c)
+    "$2"
+  done
+}
+
+# Wherever its input stops, the boat sends just hauls that were written out in full, or nothing.
 cut_short='boat: the last line is cut short'
+boat_takes_whole_lines() {
+  for options in '' '--revision 1' '--only 1'; do
+    boat="./boat 1277 20825 30 $options"
+    if [ "$rest" -gt 0 ]; then
+      check 2 "$cut_short" "head -c $size ragged.txt | $boat"
+    else
+      check 0 "$(head -n "$(grep -c '[0-9]' start)" day.txt | $boat)" "head -c $size ragged.txt | $boat"
+    fi
+  done
+}
+sed '1s/$/\r/; 2s/.*/\n \t& \r\n\r/; 4s/$/\n  /' day.txt > ragged.txt
+at_every_cut ragged.txt boat_takes_whole_lines
+
+# That's the reason that it gives, whatever the line holds and whatever came before it.
+for earlier in '' '522 6\n' '522\n' '522 6\0\n'; do
+  for line in '522 6\r' 522 '999 6' xy '\0' ' \0 ' '522 6\0'; do
+    check 2 "$cut_short" "printf '$earlier%b' '$line' | ./boat 1277 20825 30"
+  done
+done
+
+# The sample day, cut in its last line or in one after it.
 for input in 'head -c -1 day.txt' 'head -c -2 day.txt' '(cat day.txt; printf "522 6 1:")'; do
   check 2 "$cut_short" "$input | ./boat 1277 20825 30"
   check 2 "$cut_short" "$input | ./boat 1277 20825 30 --only 1"
