@@ -34,6 +34,11 @@ With `--traffic` as well, each entry ends with what the day took to send:
     $ dist/office --days --traffic < dist/pile | tail -n 1
       traffic: messages 4, bytes 90, superseded 43
 
+## The sample programs' lines
+A line ends with LF or CR LF, and blank lines are skipped.
+
+**The boat** refuses input whose last line isn't blank and has no newline, with `boat: the last line is cut short`. It then sends nothing and exits with 2. **A file of hauls that's cut exactly at the end of a line can't be told from a shorter day,** and is sent as one.
+
 ## Call it from C
 | Call | Gives | Free that with |
 |-|-|-|

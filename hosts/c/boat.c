@@ -47,18 +47,49 @@ static catchpack_Haul parse_haul(char *line) {
   return haul;
 }
 
-static catchpack_HaulList read_hauls(void) {
-  catchpack_HaulList hauls = {0};
+typedef struct {
+  char *text;
+  size_t size;
+} Line;
+
+typedef struct {
+  Line *data;
+  size_t size;
+} Lines;
+
+// Returns the lines that aren't blank, once the whole input has arrived. A line with no newline may have
+// lost any part of its end, such as a weight's last digit, so it's refused.
+static Lines read_lines(void) {
+  Lines lines = {0};
   char *line = NULL;
   size_t room = 0;
   for (ssize_t size; (size = getline(&line, &room, stdin)) >= 0;) {
-    if (strlen(line) != (size_t)size) give_up("a line has a zero byte", "");
-    if (!line[strspn(line, blanks)]) continue;
-    hauls.data = resized(hauls.data, hauls.size + 1, sizeof *hauls.data);
-    hauls.data[hauls.size++] = parse_haul(line);
+    if (strspn(line, blanks) == (size_t)size) continue;
+    if (line[size - 1] != '\n') give_up("the last line is cut short", "");
+    lines.data = resized(lines.data, lines.size + 1, sizeof *lines.data);
+    lines.data[lines.size++] = (Line){.text = memcpy(resized(NULL, size + 1, 1), line, size + 1), .size = size};
   }
   if (!feof(stdin)) give_up("can't read the hauls: ", strerror(errno));
   free(line);
+  return lines;
+}
+
+static catchpack_HaulList parse_day(Lines lines) {
+  catchpack_HaulList hauls = {0};
+  for (size_t i = 0; i < lines.size; i++) {
+    Line line = lines.data[i];
+    if (strlen(line.text) != line.size) give_up("a line has a zero byte", "");
+    hauls.data = resized(hauls.data, hauls.size + 1, sizeof *hauls.data);
+    hauls.data[hauls.size++] = parse_haul(line.text);
+  }
+  return hauls;
+}
+
+static catchpack_HaulList read_hauls(void) {
+  Lines lines = read_lines();
+  catchpack_HaulList hauls = parse_day(lines);
+  for (size_t i = 0; i < lines.size; i++) free(lines.data[i].text);
+  free(lines.data);
   return hauls;
 }
 
