@@ -346,3 +346,23 @@ check 0 "$day, revision 0: complete
   haul 2 of 3: 522 6 1:3890 2:1475
   haul 3 of 3: 523 6
   total: 1:8100 2:2435 21:38" 'head -n 3 day.txt | ./boat 1277 20825 30 | ./office --days'
+
+# Input that's missing isn't a day with no hauls.
+empty='boat: the input is empty; write none for a day with no hauls'
+for options in '' '--revision 1' '--only ""'; do
+  check 2 "$empty" "./boat 1277 20825 30 $options < /dev/null"
+  check 2 "$empty" "printf '\n\n' | ./boat 1277 20825 30 $options"
+done
+
+# That has to be stated, by a whole line that stands alone.
+for input in 'none\n' '\n\nnone\n' 'none\n\n ' ' \tnone \r\n'; do
+  check 0 016ce74fb4 "printf '$input' | ./boat 1277 20825 30"
+  check 0 0100016ce74fb4 "printf '$input' | ./boat 1277 20825 30 --revision 1"
+done
+not_alone='boat: none must be the only line'
+for input in 'echo none; cat day.txt' 'cat day.txt; echo none' 'echo none; echo none'; do
+  check 2 "$not_alone" "($input) | ./boat 1277 20825 30"
+done
+for input in 'printf none' 'echo none; printf none' 'echo none; printf 522' 'echo none; cat day.txt; printf 522'; do
+  check 2 "$cut_short" "($input) | ./boat 1277 20825 30"
+done
