@@ -347,8 +347,38 @@ check 0 "$day, revision 0: complete
   haul 3 of 3: 523 6
   total: 1:8100 2:2435 21:38" 'head -n 3 day.txt | ./boat 1277 20825 30 | ./office --days'
 
-# Input that's missing isn't a day with no hauls.
+# The office hears of no hauls just when the boat was told so, and otherwise of each haul or of nothing.
+# Each letter is a line of the input: b is blank, n is none, h is a haul and x is junk.
 empty='boat: the input is empty; write none for a day with no hauls'
+not_alone='boat: none must be the only line'
+boat_needs_telling() {
+  printf %s "$1" | sed 's/./&\n/g' | sed 's/n/none/; s/b/ \t\r/; s/h/523 6/' > "lines.$1"
+  filled=$(echo "$1" | tr -d b)
+  for revision in 0 1; do
+    boat="./boat 1277 20825 30 --revision $revision < lines.$1"
+    heading=$(echo "$day, revision $revision," | sed 's/ revision 0,//')
+    case $filled in
+      '') check 2 "$empty" "$boat" ;;
+      n) check 0 "$heading no hauls" "$boat | ./office" ;;
+      *n*) check 2 "$not_alone" "$boat" ;;
+      *x*) check 2 "boat: can't read this as a whole number: x" "$boat" ;;
+      *) check 0 "$(seq -f "$heading haul %g of ${#filled}: 523 6" ${#filled})" "$boat | ./office" ;;
+    esac
+  done
+}
+for i in '' b n h x; do
+  for j in '' b n h x; do
+    for k in '' b n h x; do boat_needs_telling "$i$j$k"; done
+  done
+done
+
+# Nothing but the bare word will do.
+for word in None NONE no nonesuch 'none 6' 'none none'; do
+  check 2 "boat: can't read this as a whole number: ${word% *}" "echo $word | ./boat 1277 20825 30"
+done
+check 2 'boat: a line has a zero byte' "printf 'none\\0\n' | ./boat 1277 20825 30"
+
+# Input that's missing isn't a day with no hauls, whatever the options.
 for options in '' '--revision 1' '--only ""'; do
   check 2 "$empty" "./boat 1277 20825 30 $options < /dev/null"
   check 2 "$empty" "printf '\n\n' | ./boat 1277 20825 30 $options"
@@ -359,7 +389,6 @@ for input in 'none\n' '\n\nnone\n' 'none\n\n ' ' \tnone \r\n'; do
   check 0 016ce74fb4 "printf '$input' | ./boat 1277 20825 30"
   check 0 0100016ce74fb4 "printf '$input' | ./boat 1277 20825 30 --revision 1"
 done
-not_alone='boat: none must be the only line'
 for input in 'echo none; cat day.txt' 'cat day.txt; echo none' 'echo none; echo none'; do
   check 2 "$not_alone" "($input) | ./boat 1277 20825 30"
 done
