@@ -19,6 +19,7 @@
 13. Neither the order of arrival nor a repeated message changes a day.
 14. A day's traffic has nothing from another vessel, another day or an unreadable message.
 15. The sample boat takes nothing from a line whose end hasn't arrived.
+16. The sample boat reports a day with no hauls only when it's told so.
 
 ## Other rules
 - One bad haul refuses the whole report, and nothing is sent. So does a haul that's too long for a message by itself.
@@ -38,7 +39,7 @@
 - A message for another version is refused as such even if its version is padded.
 - Damage and padding are the link's job, and giving changed tables a new version is the office's.
 - The library counts positions and places from 0. Its descriptions and the sample programs count from 1.
-- The sample boat reads all of its input before it judges any line, so a last line that's cut short is reported ahead of a fault in an earlier one.
+- The sample boat reads all of its input before it judges any line, and names one fault: a last line that's cut short, or else a `none` that isn't alone, or else the first line that it can't read.
 - The sample boat exits with 1 if the library refuses a revision or a haul's number, 0 included. It exits with 2 for an option that it can't read, such as a run that goes backward or an option that's given twice. An empty LIST sends nothing.
 - Without `--days`, the sample office prints each message's hauls before it takes the next. If it can't write them, it names the line and exits with 2.
 - With `--days`, it still reports each unreadable line as it comes. It exits with 2 if it can't write the entries. Missing hauls and conflicts don't change how it exits.

@@ -37,7 +37,20 @@ With `--traffic` as well, each entry ends with what the day took to send:
 ## The sample programs' lines
 A line ends with LF or CR LF, and blank lines are skipped.
 
-**The boat** refuses input whose last line isn't blank and has no newline, with `boat: the last line is cut short`. It then sends nothing and exits with 2. **A file of hauls that's cut exactly at the end of a line can't be told from a shorter day,** and is sent as one.
+A day with no hauls has to be stated, as one line with just the word `none`:
+
+    $ echo none | dist/boat 1277 20825 30
+    016ce74fb4
+
+The boat sends nothing for any of these, whatever its options, and exits with 2:
+
+| Its input | It says |
+|-|-|
+| has a last line that isn't blank and has no newline | `boat: the last line is cut short` |
+| is empty or all blank | `boat: the input is empty; write none for a day with no hauls` |
+| has `none` beside another line that isn't blank | `boat: none must be the only line` |
+
+**A file of hauls that's cut exactly at the end of a line can't be told from a shorter day,** and is sent as one.
 
 ## Call it from C
 | Call | Gives | Free that with |

@@ -36,7 +36,7 @@ $last" './boat 1277 20825 340 < day.txt | ./office'
 ./boat 1277 20825 30 < day.txt > sent
 check 0 "$first_three" 'sed 2d sent | ./office'
 check 0 "$last" 'sed 1d sent | ./office'
-check 0 'vessel 1277, day 20825, no hauls' './boat 1277 20825 30 < /dev/null | ./office'
+check 0 'vessel 1277, day 20825, no hauls' 'echo none | ./boat 1277 20825 30 | ./office'
 
 # Boats at sea keep an old build, so the bytes of a message must never change.
 check 0 '013d43b06bb0cbd76ca4cc1d334861ab8295b5eeb4
@@ -56,7 +56,7 @@ check 1 "boat: the day is outside the tables' range" './boat 1277 0 30 < day.txt
 check 1 'boat: the report has more hauls than the tables allow' \
   'yes 522 6 2> /dev/null | head -n 100 | ./boat 1277 20825 30'
 check 1 'boat: haul 4 needs a message of 22 bytes' './boat 1277 20825 20 < day.txt'
-check 1 'boat: a report with no hauls needs a message of 5 bytes' './boat 1277 20825 4 < /dev/null'
+check 1 'boat: a report with no hauls needs a message of 5 bytes' 'echo none | ./boat 1277 20825 4'
 check 2 "boat: can't read this as a whole number: 12.5" 'echo 522 6 1:12.5 | ./boat 1277 20825 30'
 check 2 "boat: can't read this as SPECIES:KG: 1" 'echo 522 6 1 | ./boat 1277 20825 30'
 check 2 'boat: a haul needs an area and a gear' 'echo 522 | ./boat 1277 20825 30'
@@ -89,7 +89,7 @@ $last" 'cat booked'
   cat sent
   echo xy
   echo 02
-  ./boat 1277 20825 30 < /dev/null
+  echo none | ./boat 1277 20825 30
   for size in 30 340 4000; do
     yes "$(cat day.txt)" 2> /dev/null | head -n 99 | ./boat 1277 20825 $size
   done
@@ -122,7 +122,7 @@ check 0 "$(echo "$last" | sed s/1277/1278/)" 'sed "1d; s/9c$/9d/" sent | ./offic
 
 # And of this: two zeros after a day with no hauls make it another vessel's haul.
 check 0 'vessel 2300, day 21146, haul 18 of 29: 317 7' \
-  './boat 1277 20837 30 < /dev/null | sed "s/$/0000/" | ./office'
+  'echo none | ./boat 1277 20837 30 | sed "s/$/0000/" | ./office'
 
 # And of these. The sample office prints a repeated message again, and a report that's changed with
 # no new revision looks like a repeat if the changed message is lost.
@@ -139,7 +139,7 @@ $B1" './boat 1277 20825 30 --revision 1 < corrected.txt'
 check 0 'vessel 1277, day 20825, revision 1, haul 4 of 4: 573 6 1:12040 2:310 3:2200 5:7350 6:95 8:41 9:160' \
   "echo $B1 | ./office"
 check 0 'vessel 1277, day 20825, revision 99, no hauls' \
-  './boat 1277 20825 30 --revision 99 < /dev/null | ./office'
+  'echo none | ./boat 1277 20825 30 --revision 99 | ./office'
 check 0 "$(cat sent)" './boat 1277 20825 30 --revision 0 < day.txt'
 for revision in 100 -1 4294967297; do
   check 1 "boat: the revision isn't from 0 to 99" "./boat 1277 20825 30 --revision $revision < day.txt"
@@ -213,7 +213,7 @@ days "$day, revision 1: missing 1-3
 $haul_4" "$A" "$B1" "$B"
 days "$corrected_day" "$A" "$B1" "$B" "$A1"
 days "$day, revision 99: complete
-  total:" "$A" "$B" "$(./boat 1277 20825 30 --revision 99 < /dev/null)" "$A1" "$B1"
+  total:" "$A" "$B" "$(echo none | ./boat 1277 20825 30 --revision 99)" "$A1" "$B1"
 
 # A changed haul or number of hauls with no new revision is a conflict, which a correction settles.
 X=013d43b06bb0cbd76ca4cc1d623420b91189e1eeb4

@@ -1,5 +1,5 @@
-// The program aboard. It reads a day's hauls, one on each line as `AREA GEAR SPECIES:KG ...`, and
-// prints each message in hex, where a real one would hand it to the modem.
+// The program aboard. It reads a day's hauls, one on each line as `AREA GEAR SPECIES:KG ...`, or the line
+// `none` if there weren't any. It prints each message in hex, where a real one would hand it to the modem.
 #include <errno.h>
 #include <stdio.h>
 #include <stdlib.h>
@@ -74,8 +74,20 @@ static Lines read_lines(void) {
   return lines;
 }
 
+static bool says_none(Line line) {
+  const char *word = line.text + strspn(line.text, blanks);
+  return !strncmp(word, "none", 4) && word + 4 + strspn(word + 4, blanks) == line.text + line.size;
+}
+
+// A day with no hauls has to be stated, or a file that's missing would wipe out the day's catch.
 static catchpack_HaulList parse_day(Lines lines) {
   catchpack_HaulList hauls = {0};
+  if (lines.size == 0) give_up("the input is empty; write none for a day with no hauls", "");
+  if (lines.size == 1 && says_none(lines.data[0])) return hauls;
+  for (size_t i = 0; i < lines.size; i++) {
+    if (says_none(lines.data[i])) give_up("none must be the only line", "");
+  }
+
   for (size_t i = 0; i < lines.size; i++) {
     Line line = lines.data[i];
     if (strlen(line.text) != line.size) give_up("a line has a zero byte", "");
