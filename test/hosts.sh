@@ -395,3 +395,20 @@ done
 for input in 'printf none' 'echo none; printf none' 'echo none; printf 522' 'echo none; cat day.txt; printf 522'; do
   check 2 "$cut_short" "($input) | ./boat 1277 20825 30"
 done
+
+# The office doesn't read half of a message, which here would be another vessel's haul.
+half=01026ca1b8f60fd9c14f
+check 1 "$first_three
+$last
+office: line 3: the line is cut short" "printf '$A\n$B\n$half' | ./office"
+check 1 "office: line 3: the line is cut short
+$whole_day
+  traffic: messages 2, bytes 43, superseded 0" "printf '$A\n$B\n$half' | ./office --days --traffic"
+
+# Nor does it read a whole one whose newline hasn't come, since more might have followed.
+check 1 "office: line 2: the line is cut short
+$day, revision 0: missing 4
+$haul_1
+$haul_2
+$haul_3
+  traffic: messages 1, bytes 21, superseded 0" "printf '$A\n$B' | ./office --days --traffic"
