@@ -396,8 +396,29 @@ for input in 'printf none' 'echo none; printf none' 'echo none; printf 522' 'ech
   check 2 "$cut_short" "($input) | ./boat 1277 20825 30"
 done
 
-# The office doesn't read half of a message, which here would be another vessel's haul.
+# Wherever a pile stops, the office books just what its whole lines say, and reports any more.
+office_takes_whole_lines() {
+  for options in '' '--days --traffic'; do
+    booked=$(head -n "$ended" start | ./office $options)
+    office="head -c $size ragged.pile | ./office $options"
+    if [ "$rest" -gt 0 ]; then
+      check 1 "$booked" "$office 2> /dev/null"
+      check 1 "office: line $((ended + 1)): the line is cut short" "$office > /dev/null"
+    else
+      check 0 "$booked" "$office"
+    fi
+  done
+}
 half=01026ca1b8f60fd9c14f
+printf '%s\r\n \t\n%s\n\n%s \n%s\n  ' "$A" "${half}4dd2" "$B1" 016ce77229 > ragged.pile
+at_every_cut ragged.pile office_takes_whole_lines
+
+# That's the reason that it gives, whatever the line holds.
+for line in xy "02${B#01}" '\0' " $B"; do
+  check 1 'office: line 1: the line is cut short' "printf '$line' | ./office"
+done
+
+# This half of a message would be another vessel's haul.
 check 1 "$first_three
 $last
 office: line 3: the line is cut short" "printf '$A\n$B\n$half' | ./office"
@@ -405,7 +426,7 @@ check 1 "office: line 3: the line is cut short
 $whole_day
   traffic: messages 2, bytes 43, superseded 0" "printf '$A\n$B\n$half' | ./office --days --traffic"
 
-# Nor does it read a whole one whose newline hasn't come, since more might have followed.
+# Even a whole message isn't read until its newline has come, since more might have followed.
 check 1 "office: line 2: the line is cut short
 $day, revision 0: missing 4
 $haul_1
