@@ -18,7 +18,7 @@
 12. A day is complete only when every haul of its highest revision seen has arrived. It then has each exactly once, and nothing from another revision.
 13. Neither the order of arrival nor a repeated message changes a day.
 14. A day's traffic has nothing from another vessel, another day or an unreadable message.
-15. The sample boat takes nothing from a line whose end hasn't arrived.
+15. Neither sample program takes anything from a line whose end hasn't arrived.
 16. The sample boat reports a day with no hauls only when it's told so.
 
 ## Other rules

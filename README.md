@@ -52,6 +52,8 @@ The boat sends nothing for any of these, whatever its options, and exits with 2:
 
 **A file of hauls that's cut exactly at the end of a line can't be told from a shorter day,** and is sent as one.
 
+The office doesn't read a last line that isn't blank and has no newline. It reports `office: line N: the line is cut short`, and exits with 1, as for any other unreadable line.
+
 ## Call it from C
 | Call | Gives | Free that with |
 |-|-|-|

@@ -133,9 +133,19 @@ static void print_days(const catchpack_Tables *tables, Pile *pile, bool wants_tr
   free(pile->messages);
 }
 
-// Returns whether the line was a message that could be read. If so, it's put on the pile, or printed if
+// Returns whether the line was blank, or a message that could be read. That's put on the pile, or printed if
 // there's none. It's read either way, so that a bad line is reported while the link is still open.
 static bool receive(const catchpack_Tables *tables, Pile *pile, const char *where, char *line, size_t size) {
+  bool has_ended = line[size - 1] == '\n';
+  while (size > 0 && isspace((unsigned char)line[size - 1])) size--;
+  if (size == 0) return true;
+
+  // The start of a message can be a good message from another vessel, so only the newline shows that it's whole.
+  if (!has_ended) {
+    fprintf(stderr, "%s: the line is cut short\n", where);
+    return false;
+  }
+
   if (!from_hex(line, size)) {
     fprintf(stderr, "%s: this isn't hex\n", where);
     return false;
@@ -180,8 +190,7 @@ int main(int argc, char **argv) {
   size_t room = 0, line_number = 0;
   for (ssize_t size; (size = getline(&line, &room, stdin)) >= 0;) {
     snprintf(where, sizeof where, "office: line %zu", ++line_number);
-    while (size > 0 && isspace((unsigned char)line[size - 1])) size--;
-    if (size > 0 && !receive(&tables, wants_days ? &pile : NULL, where, line, (size_t)size)) status = 1;
+    if (!receive(&tables, wants_days ? &pile : NULL, where, line, (size_t)size)) status = 1;
 
     // The link won't deliver a message again, so its hauls go out before we take the next.
     if (fflush(stdout) || ferror(stdout)) {
