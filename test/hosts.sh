@@ -433,3 +433,19 @@ $haul_1
 $haul_2
 $haul_3
   traffic: messages 1, bytes 21, superseded 0" "printf '$A\n$B' | ./office --days --traffic"
+
+# Two boats that append to one pile at once don't tear each other's lines.
+yes "$(tail -n 1 day.txt)" 2> /dev/null | head -n 99 > long.txt
+both_days=$(for vessel in 1277 1278; do
+  echo "vessel $vessel, day 20825, revision 0: complete"
+  seq -f "  haul %g of 99: $(tail -n 1 day.txt)" 99
+  echo '  total: 1:1191960 2:30690 3:217800 5:727650 6:9405 8:4059 9:15840'
+  echo '  traffic: messages 99, bytes 2277, superseded 0'
+done)
+for _ in $(seq 300); do
+  : > pile
+  for vessel in 1277 1278; do ./boat $vessel 20825 30 < long.txt >> pile & done
+  wait
+  check 0 "$both_days" './office --days --traffic < pile'
+  check 0 198 'wc -l < pile'
+done
