@@ -10,6 +10,7 @@ for program in boat office tests; do
   cc -O2 -Wall -Wextra -Werror -iquote "$work/lib" "hosts/c/$program.c" hosts/c/tables.c \
     "$work/lib/libcatchpack.a" -pthread -o "$work/$program"
 done
+cc -O2 -Wall -Wextra -Werror test/one_line_per_write.c -o "$work/one_line_per_write"
 
 cp hosts/c/day.txt "$work"
 cd "$work"
@@ -434,8 +435,23 @@ $haul_2
 $haul_3
   traffic: messages 1, bytes 21, superseded 0" "printf '$A\n$B' | ./office --days --traffic"
 
-# Two boats that append to one pile at once don't tear each other's lines.
+# Another writer can only come between two writes, so each message has to be one, however long it is.
+# The fullest day as one message is longer than the C library's buffer.
 yes "$(tail -n 1 day.txt)" 2> /dev/null | head -n 99 > long.txt
+fullest_haul="673 10$(printf ' %s:500' 1 2 3 4 5 6 7 8 9 14 21 22 23 24 30 31 34 36)"
+yes "$fullest_haul" 2> /dev/null | head -n 99 > fullest.txt
+echo none > none.txt
+for hauls in fullest.txt long.txt day.txt none.txt; do
+  for options in 4000 '4000 --revision 99' 2100 340 50; do
+    boat="./boat 1277 20825 $options"
+    check 0 "$($boat < $hauls)" "./one_line_per_write $boat < $hauls"
+  done
+done
+check 0 "$(./boat 1277 20825 340 --only 1,3-99 < fullest.txt)" \
+  './one_line_per_write ./boat 1277 20825 340 --only 1,3-99 < fullest.txt'
+check 2 "boat: can't write the messages" './boat 1277 20825 30 < day.txt 1< /dev/null'
+
+# So two boats that append to one pile at once don't tear each other's lines.
 both_days=$(for vessel in 1277 1278; do
   echo "vessel $vessel, day 20825, revision 0: complete"
   seq -f "  haul %g of 99: $(tail -n 1 day.txt)" 99
