@@ -20,6 +20,7 @@
 14. A day's traffic has nothing from another vessel, another day or an unreadable message.
 15. Neither sample program takes anything from a line whose end hasn't arrived.
 16. The sample boat reports a day with no hauls only when it's told so.
+17. Each message that the sample boat sends reaches a pile as one whole line.
 
 ## Other rules
 - One bad haul refuses the whole report, and nothing is sent. So does a haul that's too long for a message by itself.

@@ -4,6 +4,7 @@
 #include <stdio.h>
 #include <stdlib.h>
 #include <string.h>
+#include <unistd.h>
 
 #include "tables.h"
 
@@ -132,9 +133,20 @@ static catchpack_U8ListListOrRefusal pack_listed(const catchpack_Tables *tables,
   return packed;
 }
 
+// The line goes out in one write, so that another boat that appends to the same pile can't get inside it.
+// stdio would split it wherever its buffer filled.
 static void send_message(catchpack_U8List message) {
-  for (size_t i = 0; i < message.size; i++) printf("%02x", message.data[i]);
-  putchar('\n');
+  size_t size = 2 * message.size + 1;
+  char *line = resized(NULL, size, 1);
+  for (size_t i = 0; i < message.size; i++) snprintf(line + 2 * i, 3, "%02x", message.data[i]);
+  line[size - 1] = '\n';
+
+  for (size_t sent = 0; sent < size;) {
+    ssize_t count = write(STDOUT_FILENO, line + sent, size - sent);
+    if (count <= 0) give_up("can't write the messages", "");
+    sent += count;
+  }
+  free(line);
 }
 
 // What follows each option's name, or NULL if it wasn't given.
@@ -178,6 +190,5 @@ int main(int argc, char **argv) {
   catchpack_drop_Tables(&tables);
   for (size_t i = 0; i < report.hauls.size; i++) free(report.hauls.data[i].catches.data);
   free(report.hauls.data);
-  if (fflush(stdout) || ferror(stdout)) give_up("can't write the messages", "");
   return is_packed ? 0 : 1;
 }
