@@ -10,7 +10,9 @@ for program in boat office tests; do
   cc -O2 -Wall -Wextra -Werror -iquote "$work/lib" "hosts/c/$program.c" hosts/c/tables.c \
     "$work/lib/libcatchpack.a" -pthread -o "$work/$program"
 done
-cc -O2 -Wall -Wextra -Werror test/one_line_per_write.c -o "$work/one_line_per_write"
+for helper in one_line_per_write then_reset; do
+  cc -O2 -Wall -Wextra -Werror "test/$helper.c" -o "$work/$helper"
+done
 
 cp hosts/c/day.txt "$work"
 cd "$work"
@@ -465,3 +467,10 @@ for _ in $(seq 300); do
   check 0 "$both_days" './office --days --traffic < pile'
   check 0 198 'wc -l < pile'
 done
+
+# A connection that's reset in the middle of a line is reported as that.
+reset='Connection reset by peer'
+for line in '522 6 1:42' '522 6 1:'; do
+  check 2 "boat: can't read the hauls: $reset" "printf '$line' | ./then_reset ./boat 1277 20825 30"
+done
+check 2 "office: $reset" "printf $half | ./then_reset ./office"
