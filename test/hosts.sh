@@ -468,8 +468,31 @@ for _ in $(seq 300); do
   check 0 198 'wc -l < pile'
 done
 
-# A connection that's reset in the middle of a line is reported as that.
+# Wherever its input fails, each program gives the system's reason and no other. The boat sends nothing,
+# and the office books just the lines that were whole.
 reset='Connection reset by peer'
+boat_gives_the_reason() {
+  check 2 "boat: can't read the hauls: $reset" "head -c $size ragged.txt | ./then_reset ./boat 1277 20825 30"
+}
+at_every_cut ragged.txt boat_gives_the_reason
+
+office_gives_the_reason() {
+  for options in '' '--days --traffic'; do
+    office="head -c $size ragged.pile | ./then_reset ./office $options"
+    check 2 "office: $reset" "$office > booked"
+    check 0 "$(head -n "$ended" start | ./office $options)" 'cat booked'
+  done
+}
+at_every_cut ragged.pile office_gives_the_reason
+
+# Input that fails isn't taken for input that's empty, or for a day with no hauls.
+for input in '' ' ' none 'none\n' 'none\n522 6\n'; do
+  check 2 "boat: can't read the hauls: $reset" "printf '$input' | ./then_reset ./boat 1277 20825 30"
+done
+check 2 "boat: can't read the hauls: Is a directory" './boat 1277 20825 30 < .'
+check 2 'office: Is a directory' './office < .'
+
+# These are reset in a weight, before one, and where half of a message would be read as a haul.
 for line in '522 6 1:42' '522 6 1:'; do
   check 2 "boat: can't read the hauls: $reset" "printf '$line' | ./then_reset ./boat 1277 20825 30"
 done
