@@ -44,5 +44,6 @@
 - The sample boat exits with 1 if the library refuses a revision or a haul's number, 0 included. It exits with 2 for an option that it can't read, such as a run that goes backward or an option that's given twice. An empty LIST sends nothing.
 - Without `--days`, the sample office prints each message's hauls before it takes the next. If it can't write them, it names the line and exits with 2.
 - With `--days`, it still reports each unreadable line as it comes. It exits with 2 if it can't write the entries. Missing hauls and conflicts don't change how it exits.
+- If the sample office's input fails, the line that was arriving gets no complaint of its own. With `--days`, it still prints the entries for the whole lines before that.
 - With `--days` and `--traffic`, in either order, it ends each entry with a line for its traffic.
 - The sample office exits with 2 for `--traffic` without `--days`, an option that's given twice, or any other argument.

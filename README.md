@@ -54,6 +54,8 @@ The boat sends nothing for any of these, whatever its options, and exits with 2:
 
 The office doesn't read a last line that isn't blank and has no newline. It reports `office: line N: the line is cut short`, and exits with 1, as for any other unreadable line.
 
+If either program's input fails, as when a connection is reset, it gives the system's reason and exits with 2. The boat sends nothing, and the office books just the lines that had ended.
+
 The boat writes each message's line in one piece, so several boats can append to one pile at once with `>>`. That relies on the system to keep a write whole, as Linux does for a local file. A pipe that boats share only does so for messages of up to 2,047 bytes, and a network file system may not at all.
 
 ## Call it from C

@@ -64,7 +64,9 @@ static Lines read_lines(void) {
   Lines lines = {0};
   char *line = NULL;
   size_t room = 0;
-  for (ssize_t size; (size = getline(&line, &room, stdin)) >= 0;) {
+
+  // When a read fails, getline still returns the line so far, and errno has the reason only until the next call.
+  for (ssize_t size; (size = getline(&line, &room, stdin)) >= 0 && !ferror(stdin);) {
     if (strspn(line, blanks) == (size_t)size) continue;
     if (line[size - 1] != '\n') give_up("the last line is cut short", "");
     lines.data = resized(lines.data, lines.size + 1, sizeof *lines.data);

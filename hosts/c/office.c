@@ -188,7 +188,9 @@ int main(int argc, char **argv) {
   int status = 0;
   char *line = NULL, where[48];
   size_t room = 0, line_number = 0;
-  for (ssize_t size; (size = getline(&line, &room, stdin)) >= 0;) {
+
+  // When a read fails, getline still returns the line so far, and errno has the reason only until the next call.
+  for (ssize_t size; (size = getline(&line, &room, stdin)) >= 0 && !ferror(stdin);) {
     snprintf(where, sizeof where, "office: line %zu", ++line_number);
     if (!receive(&tables, wants_days ? &pile : NULL, where, line, (size_t)size)) status = 1;
 
