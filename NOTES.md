@@ -1,7 +1,7 @@
 # Notes
 
 ## Open questions
-- **Should a repeated message count again in a day's traffic?** The ticket counts "the pile's messages", but rule 13 says that a repeat changes no day, and the ticket doesn't lift it. So messages with the same bytes count once. A pile can't show whether the link repeated a message or the boat paid to send it again, so in the second case the figures are below the bill. To count every copy, the owner would have to exempt traffic from rule 13.
+None.
 
 ## Rules that always hold
 1. Every weight comes back exact to the kilogram, under its own species, haul, vessel, day and revision.
@@ -14,7 +14,7 @@
 8. A report that the tables allow is packed if each of its hauls fits alone, and takes as few messages as any split that keeps them in order.
 9. A record has exactly one spelling in bytes, and it never changes, since boats at sea keep old builds.
 10. Corrections and hauls that are sent again keep all of those rules.
-11. Each message of a correction gives its revision, is at most 2 bytes longer than at revision 0, and is refused by a build from before there were revisions.
+11. Each message of a correction gives its revision, is at most 2 bytes longer than at revision 0, and is refused by the last build from before there were revisions.
 12. A day is complete only when every haul of its highest revision seen has arrived. It then has each exactly once, and nothing from another revision.
 13. Neither the order of arrival nor a repeated message changes a day.
 14. A day's traffic has nothing from another vessel, another day or an unreadable message.
@@ -37,7 +37,7 @@
 - Every entry has the day's traffic, whatever its status: the number of its messages at any revision, the sum of their whole lengths, and how many of those bytes are in messages below the entry's revision. Messages that differ each count in full, even where their hauls overlap.
 - An unreadable message is listed with its place in the pile and its reason, each time that it's there, and affects no day. Nothing is kept between calls.
 - A message for another version is refused with that version's number, so an office that keeps older tables can try again with the right ones.
-- A message for another version is refused as such even if its version is padded.
+- A message for another version is refused as such even if its version is padded, up to 10 bytes. A version that's padded past that is damaged.
 - Damage and padding are the link's job, and giving changed tables a new version is the office's.
 - The library counts positions and places from 0. Its descriptions and the sample programs count from 1.
 - The sample boat reads all of its input before it judges any line, and names one fault: a last line that's cut short, or else a `none` that isn't alone, or else the first line that it can't read.

@@ -110,6 +110,8 @@ A report's `revision` is 0 at first. A correction is the whole day again under a
 
 **A report that's changed without a new revision can't always be noticed.** It's a conflict only if two messages that arrive disagree. Otherwise the day can be complete with the old hauls, the new ones or a mix. Nor can the office know of a correction whose messages were all lost or unreadable, so the earlier revision then stands.
 
+**A day that's sent under two versions of the tables is gathered under each apart,** since `gather` takes one set of tables, and lists the other version's messages as unreadable. The office takes the entry with the higher revision, or it would book the day twice. Each entry has only its own version's traffic.
+
 100,000 sample days in 200,000 messages gather in about 1.5 s, with about 250 MB, and it's much the same if each message arrives twice. The sample office takes 2 to 4 s, since it also reads each line as it comes, to report a bad one at once.
 
 ## Traffic
@@ -180,7 +182,7 @@ Sending again:
 Messages:
 - Every message that's written or read has just the bytes that "A message" describes, as src/format.stet states them. So no two different messages are read as the same record.
 - Each haul names its species by the shorter of the list and the mask, or by the list if they tie.
-- A message that's marked with another version is refused with that version's number, whatever else it holds. Any other message that's refused is called damaged.
+- A message that's marked with another version, in up to 10 bytes, is refused with that version's number, whatever else it holds. Any other message that's refused is called damaged.
 - Whatever `unpack` returns, from any bytes, is allowed by the tables.
 
 Gathering:

@@ -153,8 +153,8 @@ pub fn no_plan_is_better(
 }
 
 // A correction's message is at most 2 bytes longer than a first report's with the same hauls. It
-// has a zero straight after its version, and builds from before there were revisions refuse any
-// that do.
+// has a zero straight after its version, and the last build from before there were revisions
+// refuses any that does.
 pub proof fn correction_is_tagged(tables: Tables, header: Header, hauls: [Haul]) {
   require 1 <= header.revision <= 99
 

@@ -1,7 +1,7 @@
 // One message, which is the tables' version in LEB128, and then a number, highest byte first.
 //
 // A correction has a tag between the two, which is a zero byte and then its revision. No number
-// begins with a zero, so builds from before there were revisions refuse it as damaged.
+// begins with a zero, so the last build from before there were revisions refuses it as damaged.
 //
 // From the lowest, the number's digits are the vessel, the day, how many hauls the day had, the
 // position of this message's first haul among them, and then its hauls, from the last to the first.

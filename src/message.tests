@@ -75,6 +75,12 @@ test "another version's mark is named even if it's padded" {
   expect unpack(small_tables(), [0x88, 0, 1]) fails :other_version(8)
 }
 
+test "a mark that's padded past 10 bytes is damaged" {
+  padding: List<u8> = [0x80, 0x80, 0x80, 0x80, 0x80, 0x80, 0x80, 0x80]
+  expect unpack(small_tables(), concat([[0x88], padding, [0, 1]])) fails :other_version(8)
+  expect unpack(small_tables(), concat([[0x88], padding, [0x80, 0, 1]])) fails :damaged
+}
+
 test "a message with more hauls than its report has left is damaged" {
   last = Header { ..header, first_haul: 4 }
   expect unpack(small_tables(), message_of(small_tables(), last, two_hauls())) fails :damaged
