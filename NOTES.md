@@ -1,7 +1,7 @@
 # Notes
 
 ## Open questions
-None.
+- **Should the boat check that a pile ends with a newline before it appends?** A full disk or a broken link can leave half a line there. The next message then joins it, and the office may read the two as one: `01026ca1b8f60fd9c14f` and the sample day's second message give hauls by vessel 6944. Rules 15 and 17 can't be kept there unless the boat reads and locks the pile, or lines get a mark of their own, and the ticket asks for neither. So README.md says to remove the half line first.
 
 ## Rules that always hold
 1. Every weight comes back exact to the kilogram, under its own species, haul, vessel, day and revision.

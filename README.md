@@ -58,6 +58,8 @@ If either program's input fails, as when a connection is reset, it gives the sys
 
 The boat writes each message's line in one piece, so several boats can append to one pile at once with `>>`. That relies on the system to keep a write whole, as Linux does for a local file. A pipe that boats share only does so for messages of up to 2,047 bytes, and a network file system may not at all.
 
+**Remove a line that's cut short from the end of a pile before anything is appended to it.** The next message would join it, and the two can be read as hauls that nobody made. So can the half line alone, if you give it a newline. A boat that says `can't write the messages`, as on a full disk, may have left such a line.
+
 ## Call it from C
 | Call | Gives | Free that with |
 |-|-|-|
@@ -205,5 +207,6 @@ The claims are on those functions, and in proved.stet. The proofs rely on the cl
 - How much damage gets through. The figures are for first reports.
 - That `gather` takes under 10 s for 200,000 messages, or for 400,000 when each arrives twice.
 - The C interface, threads that share tables, running out of memory, and the two callers, which test/hosts.sh builds and runs.
+- All of "The sample programs' lines". Each program gets a sample input that's cut at every byte, and reset at every byte. The boat gets every mix of up to three blank, `none`, haul and junk lines, and two boats append to one pile 300 times. Shared pipes and network file systems aren't tested.
 
 Which fault is named when there are several is neither proved nor promised. The other times and the memory were measured by hand. What older builds do with a correction was tried by hand, and no test here runs them. The last one from before revisions was proved to refuse a zero after the version, but the very first wasn't: see Corrections and whole days.

@@ -497,3 +497,8 @@ for line in '522 6 1:42' '522 6 1:'; do
   check 2 "boat: can't read the hauls: $reset" "printf '$line' | ./then_reset ./boat 1277 20825 30"
 done
 check 2 "office: $reset" "printf $half | ./then_reset ./office"
+
+# README.md warns that a message that's appended to half a line joins it, and the two may be read as one.
+printf $half > pile
+./boat 1277 20825 30 --only 4 < day.txt >> pile
+check 0 'vessel 6944, day 21248, revision 0: missing 1-13,16-42' './office --days < pile | sed -n 1p'
