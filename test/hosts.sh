@@ -502,3 +502,58 @@ check 2 "office: $reset" "printf $half | ./then_reset ./office"
 printf $half > pile
 ./boat 1277 20825 30 --only 4 < day.txt >> pile
 check 0 'vessel 6944, day 21248, revision 0: missing 1-13,16-42' './office --days < pile | sed -n 1p'
+
+# Hex may be in capitals, and have blanks after it but not before.
+check 0 "$whole_day
+  traffic: messages 2, bytes 43, superseded 0" \
+  "printf '%s\n' $A $(echo "$A" | tr a-f A-F) '$B  ' | ./office --days --traffic"
+check 1 "office: line 1: this isn't hex
+office: line 2: this isn't hex
+$last" "printf '%s\n' ' $A' ${A%?} $B | ./office"
+
+# A form feed or a vertical tab is blank to the office, and not to the boat.
+for blank in '\f' '\v'; do
+  check 0 '' "printf '$blank\n' | ./office"
+  check 2 "boat: can't read this as a whole number: $(printf "$blank")" "printf '$blank\n' | ./boat 1277 20825 30"
+done
+
+# A number may have a sign and leading zeros, and has to fit in 64 bits.
+for line in '+522 06 1:+0100' '522 6 1:100'; do
+  check 0 013742771f3c782c52 "echo $line | ./boat 1277 20825 30"
+done
+check 1 'boat: haul 1: -5 kg is out of range for species 1' 'echo 522 6 1:-5 | ./boat 1277 20825 30'
+check 2 "boat: can't read this as a whole number: 9223372036854775808" \
+  'echo 522 6 1:9223372036854775808 | ./boat 1277 20825 30'
+
+# The least and the most that the tables allow come back exactly, and one more is refused.
+check 0 01372b29220473927e 'echo 312 1 1:1 | ./boat 1 20697 30'
+check 0 'vessel 1, day 20697, haul 1 of 1: 312 1 1:1' 'echo 01372b29220473927e | ./office'
+check 0 0100630e5de7dd660aa7d6c3 'echo 673 10 31:2000000 | ./boat 9999 22522 30 --revision 99'
+check 0 'vessel 9999, day 22522, revision 99, haul 1 of 1: 673 10 31:2000000' \
+  'echo 0100630e5de7dd660aa7d6c3 | ./office'
+check 1 "boat: the vessel is outside the tables' range" './boat 10000 20825 30 < day.txt'
+check 1 "boat: the day is outside the tables' range" './boat 1277 22523 30 < day.txt'
+
+# A day with no hauls has none to send again.
+check 1 'boat: the report has no haul 1' 'echo none | ./boat 1277 20825 30 --only 1'
+check 0 '' 'echo none | ./boat 1277 20825 30 --only ""'
+
+# A correction's 2 bytes count toward the limit, so it may be refused or split where the first report wasn't.
+tight_1=01000107c7945ef1e0fee9397f81ad1d823e3e7871d4
+tight_2=0100010ede6b280524
+check 0 "$(cat sent)" './boat 1277 20825 22 < day.txt'
+check 1 'boat: haul 4 needs a message of 24 bytes' './boat 1277 20825 22 --revision 1 < day.txt'
+check 0 "$tight_1
+$tight_2" './boat 1277 20825 22 --revision 1 --only 1-3 < day.txt'
+traffic "$day, revision 1: missing 4
+$haul_1
+$haul_2
+$haul_3" 4 74 43 "$tight_1" "$tight_2" "$A" "$B"
+
+# A correction may have fewer hauls.
+shorter=01000203e3ca2f78f07f749cbfc0d68ec11f1f45ff28
+check 0 "$shorter" 'head -n 2 day.txt | ./boat 1277 20825 30 --revision 2'
+traffic "$day, revision 2: complete
+  haul 1 of 2: 522 6 1:4210 2:960 21:38
+  haul 2 of 2: 522 6 1:3890 2:1475
+  total: 1:8100 2:2435 21:38" 3 65 43 "$shorter" "$A" "$B"

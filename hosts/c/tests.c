@@ -445,6 +445,58 @@ static void test_unreadable_in_pile(const catchpack_Tables *tables) {
   catchpack_drop_Gathered(&gathered);
 }
 
+// Returns the message that these hex digits spell, for the caller to free.
+static catchpack_U8List from_hex(const char *hex) {
+  catchpack_U8List message = {.data = malloc(strlen(hex) / 2), .size = strlen(hex) / 2};
+  EXPECT(message.data);
+  for (size_t i = 0; i < message.size; i++) EXPECT(sscanf(hex + 2 * i, "%2hhx", &message.data[i]) == 1);
+  return message;
+}
+
+// README.md warns of this. The sample day is sent under version 1 of the tables, and corrected under version 2.
+static void test_day_under_two_versions(void) {
+  catchpack_U8List pile[] = {
+      from_hex("013d43b06bb0cbd76ca4cc1d334861ab8295b5eeb4"),
+      from_hex("012dff47c41568c75415953367075a620a778ad3ab9c"),
+      from_hex("0200013d43b06bb0cbd76ca4cc1d623420b91189e1eeb4"),
+      from_hex("0200012dff47c41568c75415953367075a620a778ad3ab9c"),
+  };
+  struct {
+    uint64_t version, other_version, cod_kg;
+    int64_t revision, bytes, first_unreadable;
+  } offices[] = {
+      {.version = 1, .revision = 0, .cod_kg = 20140, .bytes = 43, .first_unreadable = 2, .other_version = 2},
+      {.version = 2, .revision = 1, .cod_kg = 20230, .bytes = 47, .first_unreadable = 0, .other_version = 1},
+  };
+
+  for (size_t i = 0; i < COUNT(offices); i++) {
+    catchpack_Definition definition = sample_definition;
+    definition.version = offices[i].version;
+    catchpack_TablesOrBadTables made = catchpack_Tables_new(&definition);
+    EXPECT(made.kind == catchpack_TablesOrBadTables_ok);
+    catchpack_Gathered gathered =
+        catchpack_gather(&made.ok, (catchpack_U8ListSlice){.data = pile, .size = COUNT(pile)});
+    EXPECT(gathered.entries.size == 1 && gathered.unreadable.size == 2);
+
+    catchpack_Entry entry = gathered.entries.data[0];
+    EXPECT(entry.vessel == 1277 && entry.day == 20825 && entry.revision == offices[i].revision);
+    EXPECT(entry.status.kind == catchpack_Status_complete);
+    catchpack_Total cod = entry.status.complete.totals.data[0];
+    EXPECT(cod.species == 1 && cod.kg == offices[i].cod_kg);
+    EXPECT(entry.traffic.messages == 2 && entry.traffic.bytes == offices[i].bytes && entry.traffic.superseded == 0);
+
+    for (size_t k = 0; k < gathered.unreadable.size; k++) {
+      catchpack_BadMessage bad = gathered.unreadable.data[k];
+      EXPECT(bad.place == offices[i].first_unreadable + (int64_t)k);
+      EXPECT(bad.reason.kind == catchpack_Unreadable_other_version);
+      EXPECT(bad.reason.other_version == offices[i].other_version);
+    }
+    catchpack_drop_Gathered(&gathered);
+    catchpack_drop_Tables(&made.ok);
+  }
+  for (size_t i = 0; i < COUNT(pile); i++) free(pile[i].data);
+}
+
 int main(void) {
   catchpack_Tables tables = load_tables();
   test_threads_share_tables(&tables);
@@ -459,5 +511,6 @@ int main(void) {
   test_large_pile(&tables, 20825, true);
   test_large_pile(&tables, 20800, false);
   test_unreadable_in_pile(&tables);
+  test_day_under_two_versions();
   catchpack_drop_Tables(&tables);
 }
