@@ -11,22 +11,20 @@ for program in boat office tests; do
     "$work/lib/libcatchpack.a" -pthread -o "$work/$program"
 done
 for helper in one_line_per_write then_reset; do
-  cc -O2 -Wall -Wextra -Werror "test/$helper.c" -o "$work/$helper"
+  cc -O2 -Wall -Wextra -Werror "test/hosts/$helper.c" -o "$work/$helper"
 done
 
+checks=$PWD/test/hosts
 cp hosts/c/day.txt "$work"
 cd "$work"
 ./tests
 
-# check STATUS OUTPUT COMMAND: the command has to exit with that status, and print just that.
-check() {
-  status=0
-  output=$(sh -c "$3" 2>&1) || status=$?
-  if [ "$status" != "$1" ] || [ "$output" != "$2" ]; then
-    printf 'FAILED: %s\nIt exited with %s, and printed:\n%s\n' "$3" "$status" "$output"
-    exit 1
-  fi
-}
+# Each file of checks gets a shell of its own, so that none relies on another's variables.
+. "$checks/helpers.sh"
+. "$checks/samples.sh"
+for name in boat boat_input boat_output; do
+  (. "$checks/$name.sh")
+done
 
 first_three='vessel 1277, day 20825, haul 1 of 4: 522 6 1:4210 2:960 21:38
 vessel 1277, day 20825, haul 2 of 4: 522 6 1:3890 2:1475
@@ -40,29 +38,6 @@ $last" './boat 1277 20825 340 < day.txt | ./office'
 check 0 "$first_three" 'sed 2d sent | ./office'
 check 0 "$last" 'sed 1d sent | ./office'
 check 0 'vessel 1277, day 20825, no hauls' 'echo none | ./boat 1277 20825 30 | ./office'
-
-# Boats at sea keep an old build, so the bytes of a message must never change.
-check 0 '013d43b06bb0cbd76ca4cc1d334861ab8295b5eeb4
-012dff47c41568c75415953367075a620a778ad3ab9c' 'cat sent'
-
-# A report that's refused sends nothing.
-check 1 'boat: haul 5: 501 kg is out of range for species 21' \
-  '(cat day.txt; echo 522 6 21:501) | ./boat 1277 20825 30'
-check 1 'boat: haul 1: 4294967297 kg is out of range for species 1' \
-  'echo 522 6 1:4294967297 | ./boat 1277 20825 30'
-check 1 "boat: haul 1: area 999 isn't in the tables" 'echo 999 6 | ./boat 1277 20825 30'
-check 1 "boat: haul 1: gear 4 isn't in the tables" 'echo 522 4 | ./boat 1277 20825 30'
-check 1 "boat: haul 1: species 99 isn't in the tables" 'echo 522 6 99:1 | ./boat 1277 20825 30'
-check 1 'boat: haul 1: species 1 is listed twice' 'echo 522 6 1:5 1:5 | ./boat 1277 20825 30'
-check 1 "boat: the vessel is outside the tables' range" './boat 0 20825 30 < day.txt'
-check 1 "boat: the day is outside the tables' range" './boat 1277 0 30 < day.txt'
-check 1 'boat: the report has more hauls than the tables allow' \
-  'yes 522 6 2> /dev/null | head -n 100 | ./boat 1277 20825 30'
-check 1 'boat: haul 4 needs a message of 22 bytes' './boat 1277 20825 20 < day.txt'
-check 1 'boat: a report with no hauls needs a message of 5 bytes' 'echo none | ./boat 1277 20825 4'
-check 2 "boat: can't read this as a whole number: 12.5" 'echo 522 6 1:12.5 | ./boat 1277 20825 30'
-check 2 "boat: can't read this as SPECIES:KG: 1" 'echo 522 6 1 | ./boat 1277 20825 30'
-check 2 'boat: a haul needs an area and a gear' 'echo 522 | ./boat 1277 20825 30'
 
 # A message that can't be read doesn't stop the next.
 check 1 "office: line 1: the message needs version 2 of the tables
@@ -133,53 +108,13 @@ check 0 "$last
 $last" 'sed "1d; 2p" sent | ./office'
 check 0 "$(sed 1d sent)" 'sed s/1:4210/1:421/ day.txt | ./boat 1277 20825 30 | sed 1d'
 
-# A correction gives its revision in each message. Its bytes must never change either.
-sed s/1:3890/1:3980/ day.txt > corrected.txt
-A1=0100013d43b06bb0cbd76ca4cc1d623420b91189e1eeb4
-B1=0100012dff47c41568c75415953367075a620a778ad3ab9c
-check 0 "$A1
-$B1" './boat 1277 20825 30 --revision 1 < corrected.txt'
+# The office prints a correction's revision.
 check 0 'vessel 1277, day 20825, revision 1, haul 4 of 4: 573 6 1:12040 2:310 3:2200 5:7350 6:95 8:41 9:160' \
   "echo $B1 | ./office"
 check 0 'vessel 1277, day 20825, revision 99, no hauls' \
   'echo none | ./boat 1277 20825 30 --revision 99 | ./office'
-check 0 "$(cat sent)" './boat 1277 20825 30 --revision 0 < day.txt'
-for revision in 100 -1 4294967297; do
-  check 1 "boat: the revision isn't from 0 to 99" "./boat 1277 20825 30 --revision $revision < day.txt"
-done
-check 2 "boat: can't read this as a whole number: one" './boat 1277 20825 30 --revision one < day.txt'
 
-usage='boat: usage: boat VESSEL DAY MAX_BYTES [--revision N] [--only LIST] < HAULS'
-for rest in '' '30 --revision' '30 --revision 1 --revision 2' '30 --other 1' '30 --only' \
-  '30 --only 1 --only 2'; do
-  check 2 "$usage" "./boat 1277 20825 $rest < day.txt"
-done
-
-# The boat sends just the hauls that it's asked for, and only those have to fit.
-A=$(sed -n 1p sent)
-B=$(sed -n 2p sent)
-W=$(./boat 1277 20825 340 < day.txt)
-check 1 'boat: haul 4 needs a message of 22 bytes' './boat 1277 20825 20 --only 4 < day.txt'
-check 0 0109d1be726f842d494c350c './boat 1277 20825 20 --only 2 < day.txt'
-check 0 "$A" './boat 1277 20825 30 --only 3,1-2,2 < day.txt'
-check 0 "0107c7945ef1e0fee9397f81ad1d823e3e7871d4
-$B" './boat 1277 20825 340 --only 4,1,2 < day.txt'
-check 0 "$W" './boat 1277 20825 340 --only 1-4 < day.txt'
-check 0 '' './boat 1277 20825 340 --only "" < day.txt'
-check 0 "$A1" './boat 1277 20825 30 --revision 1 --only 1-3 < corrected.txt'
-check 0 "$A1" './boat 1277 20825 30 --only 1-3 --revision 1 < corrected.txt'
-
-for list in 2,5 1-9223372036854775807; do
-  check 1 'boat: the report has no haul 5' "./boat 1277 20825 340 --only $list < day.txt"
-done
-check 1 'boat: the report has no haul 0' './boat 1277 20825 340 --only 0-2 < day.txt'
-check 1 'boat: haul 1: 501 kg is out of range for species 21' \
-  'sed s/21:38/21:501/ day.txt | ./boat 1277 20825 340 --only 2'
-check 2 'boat: this run goes backward, to 2' './boat 1277 20825 340 --only 3-2 < day.txt'
-check 2 "boat: can't read this as a whole number: 2-3" './boat 1277 20825 340 --only 1-2-3 < day.txt'
-for list in 1, ,1 1,,2 1- -1; do
-  check 2 "boat: can't read this as a whole number: " "./boat 1277 20825 340 --only $list < day.txt"
-done
+W=$all_hauls
 
 # days OUTPUT MESSAGES...: the office has to give that for the pile, and for it backward and twice over.
 days() {
@@ -311,93 +246,12 @@ at_every_cut() {
   done
 }
 
-# Wherever its input stops, the boat sends just hauls that were written out in full, or nothing.
-cut_short='boat: the last line is cut short'
-boat_takes_whole_lines() {
-  for options in '' '--revision 1' '--only 1'; do
-    boat="./boat 1277 20825 30 $options"
-    if [ "$rest" -gt 0 ]; then
-      check 2 "$cut_short" "head -c $size ragged.txt | $boat"
-    else
-      check 0 "$(head -n "$(grep -c '[0-9]' start)" day.txt | $boat)" "head -c $size ragged.txt | $boat"
-    fi
-  done
-}
-sed '1s/$/\r/; 2s/.*/\n \t& \r\n\r/; 4s/$/\n  /' day.txt > ragged.txt
-at_every_cut ragged.txt boat_takes_whole_lines
-
-# That's the reason that it gives, whatever the line holds and whatever came before it.
-for earlier in '' '522 6\n' '522\n' '522 6\0\n'; do
-  for line in '522 6\r' 522 '999 6' xy '\0' ' \0 ' '522 6\0'; do
-    check 2 "$cut_short" "printf '$earlier%b' '$line' | ./boat 1277 20825 30"
-  done
-done
-
-# The sample day, cut in its last line or in one after it.
-for input in 'head -c -1 day.txt' 'head -c -2 day.txt' '(cat day.txt; printf "522 6 1:")'; do
-  check 2 "$cut_short" "$input | ./boat 1277 20825 30"
-  check 2 "$cut_short" "$input | ./boat 1277 20825 30 --only 1"
-done
-
-# CR LF ends a line, and a blank one needs no end.
-check 0 "$(cat sent)" 'sed "s/$/\r/" day.txt | ./boat 1277 20825 30'
-check 0 "$(cat sent)" '(cat day.txt; printf "  ") | ./boat 1277 20825 30'
-
 # README.md warns that a file that's cut at the end of a line looks like a shorter day.
 check 0 "$day, revision 0: complete
   haul 1 of 3: 522 6 1:4210 2:960 21:38
   haul 2 of 3: 522 6 1:3890 2:1475
   haul 3 of 3: 523 6
   total: 1:8100 2:2435 21:38" 'head -n 3 day.txt | ./boat 1277 20825 30 | ./office --days'
-
-# The office hears of no hauls just when the boat was told so, and otherwise of each haul or of nothing.
-# Each letter is a line of the input: b is blank, n is none, h is a haul and x is junk.
-empty='boat: the input is empty; write none for a day with no hauls'
-not_alone='boat: none must be the only line'
-boat_needs_telling() {
-  printf %s "$1" | sed 's/./&\n/g' | sed 's/n/none/; s/b/ \t\r/; s/h/523 6/' > "lines.$1"
-  filled=$(echo "$1" | tr -d b)
-  for revision in 0 1; do
-    boat="./boat 1277 20825 30 --revision $revision < lines.$1"
-    heading=$(echo "$day, revision $revision," | sed 's/ revision 0,//')
-    case $filled in
-      '') check 2 "$empty" "$boat" ;;
-      n) check 0 "$heading no hauls" "$boat | ./office" ;;
-      *n*) check 2 "$not_alone" "$boat" ;;
-      *x*) check 2 "boat: can't read this as a whole number: x" "$boat" ;;
-      *) check 0 "$(seq -f "$heading haul %g of ${#filled}: 523 6" ${#filled})" "$boat | ./office" ;;
-    esac
-  done
-}
-for i in '' b n h x; do
-  for j in '' b n h x; do
-    for k in '' b n h x; do boat_needs_telling "$i$j$k"; done
-  done
-done
-
-# Nothing but the bare word will do.
-for word in None NONE no nonesuch 'none 6' 'none none'; do
-  check 2 "boat: can't read this as a whole number: ${word% *}" "echo $word | ./boat 1277 20825 30"
-done
-check 2 'boat: a line has a zero byte' "printf 'none\\0\n' | ./boat 1277 20825 30"
-
-# Input that's missing isn't a day with no hauls, whatever the options.
-for options in '' '--revision 1' '--only ""'; do
-  check 2 "$empty" "./boat 1277 20825 30 $options < /dev/null"
-  check 2 "$empty" "printf '\n\n' | ./boat 1277 20825 30 $options"
-done
-
-# That has to be stated, by a whole line that stands alone.
-for input in 'none\n' '\n\nnone\n' 'none\n\n ' ' \tnone \r\n'; do
-  check 0 016ce74fb4 "printf '$input' | ./boat 1277 20825 30"
-  check 0 0100016ce74fb4 "printf '$input' | ./boat 1277 20825 30 --revision 1"
-done
-for input in 'echo none; cat day.txt' 'cat day.txt; echo none' 'echo none; echo none'; do
-  check 2 "$not_alone" "($input) | ./boat 1277 20825 30"
-done
-for input in 'printf none' 'echo none; printf none' 'echo none; printf 522' 'echo none; cat day.txt; printf 522'; do
-  check 2 "$cut_short" "($input) | ./boat 1277 20825 30"
-done
 
 # Wherever a pile stops, the office books just what its whole lines say, and reports any more.
 office_takes_whole_lines() {
@@ -437,45 +291,8 @@ $haul_2
 $haul_3
   traffic: messages 1, bytes 21, superseded 0" "printf '$A\n$B' | ./office --days --traffic"
 
-# Another writer can only come between two writes, so each message has to be one, however long it is.
-# The fullest day as one message is longer than the C library's buffer.
-yes "$(tail -n 1 day.txt)" 2> /dev/null | head -n 99 > long.txt
-fullest_haul="673 10$(printf ' %s:500' 1 2 3 4 5 6 7 8 9 14 21 22 23 24 30 31 34 36)"
-yes "$fullest_haul" 2> /dev/null | head -n 99 > fullest.txt
-echo none > none.txt
-for hauls in fullest.txt long.txt day.txt none.txt; do
-  for options in 4000 '4000 --revision 99' 2100 340 50; do
-    boat="./boat 1277 20825 $options"
-    check 0 "$($boat < $hauls)" "./one_line_per_write $boat < $hauls"
-  done
-done
-check 0 "$(./boat 1277 20825 340 --only 1,3-99 < fullest.txt)" \
-  './one_line_per_write ./boat 1277 20825 340 --only 1,3-99 < fullest.txt'
-check 2 "boat: can't write the messages" './boat 1277 20825 30 < day.txt 1< /dev/null'
-
-# So two boats that append to one pile at once don't tear each other's lines.
-both_days=$(for vessel in 1277 1278; do
-  echo "vessel $vessel, day 20825, revision 0: complete"
-  seq -f "  haul %g of 99: $(tail -n 1 day.txt)" 99
-  echo '  total: 1:1191960 2:30690 3:217800 5:727650 6:9405 8:4059 9:15840'
-  echo '  traffic: messages 99, bytes 2277, superseded 0'
-done)
-for _ in $(seq 300); do
-  : > pile
-  for vessel in 1277 1278; do ./boat $vessel 20825 30 < long.txt >> pile & done
-  wait
-  check 0 "$both_days" './office --days --traffic < pile'
-  check 0 198 'wc -l < pile'
-done
-
-# Wherever its input fails, each program gives the system's reason and no other. The boat sends nothing,
-# and the office books just the lines that were whole.
+# Wherever its input fails, the office gives the system's reason, and books just the lines that were whole.
 reset='Connection reset by peer'
-boat_gives_the_reason() {
-  check 2 "boat: can't read the hauls: $reset" "head -c $size ragged.txt | ./then_reset ./boat 1277 20825 30"
-}
-at_every_cut ragged.txt boat_gives_the_reason
-
 office_gives_the_reason() {
   for options in '' '--days --traffic'; do
     office="head -c $size ragged.pile | ./then_reset ./office $options"
@@ -485,17 +302,8 @@ office_gives_the_reason() {
 }
 at_every_cut ragged.pile office_gives_the_reason
 
-# Input that fails isn't taken for input that's empty, or for a day with no hauls.
-for input in '' ' ' none 'none\n' 'none\n522 6\n'; do
-  check 2 "boat: can't read the hauls: $reset" "printf '$input' | ./then_reset ./boat 1277 20825 30"
-done
-check 2 "boat: can't read the hauls: Is a directory" './boat 1277 20825 30 < .'
 check 2 'office: Is a directory' './office < .'
 
-# These are reset in a weight, before one, and where half of a message would be read as a haul.
-for line in '522 6 1:42' '522 6 1:'; do
-  check 2 "boat: can't read the hauls: $reset" "printf '$line' | ./then_reset ./boat 1277 20825 30"
-done
 check 2 "office: $reset" "printf $half | ./then_reset ./office"
 
 # README.md warns that a message that's appended to half a line joins it, and the two may be read as one.
@@ -514,46 +322,15 @@ $last" "printf '%s\n' ' $A' ${A%?} $B | ./office"
 # A form feed or a vertical tab is blank to the office, and not to the boat.
 for blank in '\f' '\v'; do
   check 0 '' "printf '$blank\n' | ./office"
-  check 2 "boat: can't read this as a whole number: $(printf "$blank")" "printf '$blank\n' | ./boat 1277 20825 30"
 done
 
-# A number may have a sign and leading zeros, and has to fit in 64 bits.
-for line in '+522 06 1:+0100' '522 6 1:100'; do
-  check 0 013742771f3c782c52 "echo $line | ./boat 1277 20825 30"
-done
-check 1 'boat: haul 1: -5 kg is out of range for species 1' 'echo 522 6 1:-5 | ./boat 1277 20825 30'
-check 2 "boat: can't read this as a whole number: 9223372036854775808" \
-  'echo 522 6 1:9223372036854775808 | ./boat 1277 20825 30'
-
-# The least and the most that the tables allow come back exactly, and one more is refused.
-check 0 01372b29220473927e 'echo 312 1 1:1 | ./boat 1 20697 30'
-check 0 'vessel 1, day 20697, haul 1 of 1: 312 1 1:1' 'echo 01372b29220473927e | ./office'
-check 0 0100630e5de7dd660aa7d6c3 'echo 673 10 31:2000000 | ./boat 9999 22522 30 --revision 99'
-check 0 'vessel 9999, day 22522, revision 99, haul 1 of 1: 673 10 31:2000000' \
-  'echo 0100630e5de7dd660aa7d6c3 | ./office'
-check 1 "boat: the vessel is outside the tables' range" './boat 10000 20825 30 < day.txt'
-check 1 "boat: the day is outside the tables' range" './boat 1277 22523 30 < day.txt'
-
-# A day with no hauls has none to send again.
-check 1 'boat: the report has no haul 1' 'echo none | ./boat 1277 20825 30 --only 1'
-check 0 '' 'echo none | ./boat 1277 20825 30 --only ""'
-
-# A correction's 2 bytes count toward the limit, so it may be refused or split where the first report wasn't.
-tight_1=01000107c7945ef1e0fee9397f81ad1d823e3e7871d4
-tight_2=0100010ede6b280524
-check 0 "$(cat sent)" './boat 1277 20825 22 < day.txt'
-check 1 'boat: haul 4 needs a message of 24 bytes' './boat 1277 20825 22 --revision 1 < day.txt'
-check 0 "$tight_1
-$tight_2" './boat 1277 20825 22 --revision 1 --only 1-3 < day.txt'
 traffic "$day, revision 1: missing 4
 $haul_1
 $haul_2
 $haul_3" 4 74 43 "$tight_1" "$tight_2" "$A" "$B"
 
 # A correction may have fewer hauls.
-shorter=01000203e3ca2f78f07f749cbfc0d68ec11f1f45ff28
-check 0 "$shorter" 'head -n 2 day.txt | ./boat 1277 20825 30 --revision 2'
 traffic "$day, revision 2: complete
   haul 1 of 2: 522 6 1:4210 2:960 21:38
   haul 2 of 2: 522 6 1:3890 2:1475
-  total: 1:8100 2:2435 21:38" 3 65 43 "$shorter" "$A" "$B"
+  total: 1:8100 2:2435 21:38" 3 65 43 "$two_hauls" "$A" "$B"
