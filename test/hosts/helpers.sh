@@ -41,3 +41,33 @@ mixes_of() {
     done
   done
 }
+
+# orders_of WORD...: prints each order that the words can be in, one to a line.
+orders_of() {
+  local first
+  if [ $# -eq 1 ]; then
+    echo "$1"
+    return
+  fi
+  for _ in "$@"; do
+    first=$1
+    shift
+    orders_of "$@" | sed "s/^/$first /"
+    set -- "$@" "$first"
+  done
+}
+
+# check_day ENTRY TRAFFIC MESSAGE...: the office has to give that entry for the pile, and with --traffic that
+# line too, whatever the order of the messages and even if each comes twice.
+check_day() {
+  local entry=$1 with_traffic pile
+  with_traffic=$(lines "$1" "$2")
+  shift 2
+  orders_of "$@" | sort -u | while read -r order; do
+    check 0 "$with_traffic" "lines $order | ./office --traffic --days"
+    for pile in "$order" "$order $order"; do
+      check 0 "$entry" "lines $pile | ./office --days"
+      check 0 "$with_traffic" "lines $pile | ./office --days --traffic"
+    done
+  done
+}
