@@ -1,6 +1,5 @@
 #include "tables.h"
 
-#include <stdio.h>
 #include <stdlib.h>
 
 static int64_t areas[] = {
@@ -50,9 +49,4 @@ catchpack_Tables load_tables(void) {
     exit(1);
   }
   return made.ok;
-}
-
-void complain(const char *who, catchpack_Text text) {
-  fprintf(stderr, "%s: %.*s\n", who, (int)text.size, text.data);
-  catchpack_drop_Text(&text);
 }
