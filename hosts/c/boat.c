@@ -6,15 +6,20 @@
 #include <string.h>
 #include <unistd.h>
 
+#include "input.h"
 #include "tables.h"
 
+// Unlike the office, the boat doesn't count a form feed or a vertical tab as blank.
 static const char blanks[] = " \t\r\n";
+
 static const char usage[] = "usage: boat VESSEL DAY MAX_BYTES [--revision N] [--only LIST] < HAULS";
 
 static void give_up(const char *why, const char *word) {
   fprintf(stderr, "boat: %s%s\n", why, word);
   exit(2);
 }
+
+static void out_of_memory(void) { give_up("out of memory", ""); }
 
 static int64_t parse_number(const char *word) {
   if (!word) give_up("a haul needs an area and a gear", "");
@@ -23,12 +28,6 @@ static int64_t parse_number(const char *word) {
   long long number = strtoll(word, &end, 10);
   if (errno || end == word || *end) give_up("can't read this as a whole number: ", word);
   return number;
-}
-
-static void *resized(void *block, size_t count, size_t item_size) {
-  block = realloc(block, count * item_size);
-  if (!block) give_up("out of memory", "");
-  return block;
 }
 
 static catchpack_Haul parse_haul(char *line) {
@@ -49,11 +48,6 @@ static catchpack_Haul parse_haul(char *line) {
 }
 
 typedef struct {
-  char *text;
-  size_t size;
-} Line;
-
-typedef struct {
   Line *data;
   size_t size;
 } Lines;
@@ -62,24 +56,21 @@ typedef struct {
 // lost any part of its end, such as a weight's last digit, so it's refused.
 static Lines read_lines(void) {
   Lines lines = {0};
-  char *line = NULL;
-  size_t room = 0;
-
-  // When a read fails, getline still returns the line so far, and errno has the reason only until the next call.
-  for (ssize_t size; (size = getline(&line, &room, stdin)) >= 0 && !ferror(stdin);) {
-    if (strspn(line, blanks) == (size_t)size) continue;
-    if (line[size - 1] != '\n') give_up("the last line is cut short", "");
+  Reader reader = {.blanks = blanks};
+  for (Line line; next_line(&reader, &line);) {
+    if (line.is_cut_short) give_up("the last line is cut short", "");
+    line.text = memcpy(resized(NULL, line.size + 1, 1), line.text, line.size + 1);
     lines.data = resized(lines.data, lines.size + 1, sizeof *lines.data);
-    lines.data[lines.size++] = (Line){.text = memcpy(resized(NULL, size + 1, 1), line, size + 1), .size = size};
+    lines.data[lines.size++] = line;
   }
-  if (!feof(stdin)) give_up("can't read the hauls: ", strerror(errno));
-  free(line);
+  if (reader.error) give_up("can't read the hauls: ", strerror(reader.error));
+  free(reader.buffer);
   return lines;
 }
 
 static bool says_none(Line line) {
-  const char *word = line.text + strspn(line.text, blanks);
-  return !strncmp(word, "none", 4) && word + 4 + strspn(word + 4, blanks) == line.text + line.size;
+  size_t start = strspn(line.text, blanks);
+  return line.size - start == 4 && !strcmp(line.text + start, "none");
 }
 
 // A day with no hauls has to be stated, or a file that's missing would wipe out the day's catch.

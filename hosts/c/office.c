@@ -8,7 +8,16 @@
 #include <stdlib.h>
 #include <string.h>
 
+#include "input.h"
 #include "tables.h"
+
+// Unlike the boat, the office also counts a form feed and a vertical tab as blank.
+static const char blanks[] = " \t\r\n\f\v";
+
+static void out_of_memory(void) {
+  perror("office");
+  exit(2);
+}
 
 // Replaces hex digits with the bytes that they spell. Returns false if they don't spell any.
 static bool from_hex(char *line, size_t size) {
@@ -97,21 +106,12 @@ typedef struct {
   size_t size, room;
 } Pile;
 
-static void *resized(void *block, size_t size) {
-  block = realloc(block, size);
-  if (!block) {
-    perror("office");
-    exit(2);
-  }
-  return block;
-}
-
 static void keep(Pile *pile, catchpack_Bytes message) {
   if (pile->size == pile->room) {
     pile->room = 2 * pile->room + 1;
-    pile->messages = resized(pile->messages, pile->room * sizeof *pile->messages);
+    pile->messages = resized(pile->messages, pile->room, sizeof *pile->messages);
   }
-  uint8_t *bytes = memcpy(resized(NULL, message.size), message.data, message.size);
+  uint8_t *bytes = memcpy(resized(NULL, message.size, 1), message.data, message.size);
   pile->messages[pile->size++] = (catchpack_U8List){.data = bytes, .size = message.size};
 }
 
@@ -133,81 +133,101 @@ static void print_days(const catchpack_Tables *tables, Pile *pile, bool wants_tr
   free(pile->messages);
 }
 
-// Returns whether the line was blank, or a message that could be read. That's put on the pile, or printed if
-// there's none. It's read either way, so that a bad line is reported while the link is still open.
-static bool receive(const catchpack_Tables *tables, Pile *pile, const char *where, char *line, size_t size) {
-  bool has_ended = line[size - 1] == '\n';
-  while (size > 0 && isspace((unsigned char)line[size - 1])) size--;
-  if (size == 0) return true;
+// A message's bytes, which stay in the line that spelled them, and what it says.
+typedef struct {
+  catchpack_Bytes bytes;
+  catchpack_Record record;
+} Message;
 
+// Returns whether the line has a message that can be read, and says why if it hasn't. The caller frees the record.
+static bool read_message(const catchpack_Tables *tables, Line line, Message *message) {
   // The start of a message can be a good message from another vessel, so only the newline shows that it's whole.
-  if (!has_ended) {
-    fprintf(stderr, "%s: the line is cut short\n", where);
+  if (line.is_cut_short) {
+    fprintf(stderr, "office: line %zu: the line is cut short\n", line.number);
     return false;
   }
 
-  if (!from_hex(line, size)) {
-    fprintf(stderr, "%s: this isn't hex\n", where);
+  if (!from_hex(line.text, line.size)) {
+    fprintf(stderr, "office: line %zu: this isn't hex\n", line.number);
     return false;
   }
 
-  catchpack_Bytes message = {.data = (const uint8_t *)line, .size = size / 2};
-  catchpack_RecordOrUnreadable read = catchpack_unpack(tables, message);
+  catchpack_Bytes bytes = {.data = (const uint8_t *)line.text, .size = line.size / 2};
+  catchpack_RecordOrUnreadable read = catchpack_unpack(tables, bytes);
   if (read.kind == catchpack_RecordOrUnreadable_failed) {
+    char where[48];
+    snprintf(where, sizeof where, "office: line %zu", line.number);
     complain(where, catchpack_Unreadable_describe(&read.failed));
     return false;
   }
 
-  if (pile) {
-    keep(pile, message);
-  } else {
-    print_record(&read.ok);
-  }
-  catchpack_drop_Record(&read.ok);
+  *message = (Message){.bytes = bytes, .record = read.ok};
   return true;
 }
 
-static bool has_option(int argc, char **argv, const char *option) {
-  for (int i = 1; i < argc; i++) {
-    if (!strcmp(argv[i], option)) return true;
+// The link won't deliver a message again, so its hauls go out before we take the next.
+static void print_at_once(const catchpack_Record *record, size_t line_number) {
+  print_record(record);
+  if (fflush(stdout) || ferror(stdout)) {
+    fprintf(stderr, "office: line %zu: can't write its hauls: %s\n", line_number, strerror(errno));
+    exit(2);
   }
-  return false;
+}
+
+typedef struct {
+  bool days, traffic;
+} Options;
+
+static void exit_with_usage(void) {
+  fputs("office: usage: office [--days [--traffic]] < MESSAGES\n", stderr);
+  exit(2);
+}
+
+static Options read_options(int argc, char **argv) {
+  Options options = {0};
+  for (int i = 1; i < argc; i++) {
+    if (!strcmp(argv[i], "--days") && !options.days) {
+      options.days = true;
+    } else if (!strcmp(argv[i], "--traffic") && !options.traffic) {
+      options.traffic = true;
+    } else {
+      exit_with_usage();
+    }
+  }
+  if (options.traffic && !options.days) exit_with_usage();
+  return options;
 }
 
 int main(int argc, char **argv) {
-  bool wants_days = has_option(argc, argv, "--days"), wants_traffic = has_option(argc, argv, "--traffic");
-
-  // Any argument beyond one for each of those is unknown or repeated.
-  if (argc > 1 + wants_days + wants_traffic || (wants_traffic && !wants_days)) {
-    fputs("office: usage: office [--days [--traffic]] < MESSAGES\n", stderr);
-    return 2;
-  }
-
-  Pile pile = {0};
+  Options options = read_options(argc, argv);
   catchpack_Tables tables = load_tables();
+  Reader reader = {.blanks = blanks};
+  Pile pile = {0};
   int status = 0;
-  char *line = NULL, where[48];
-  size_t room = 0, line_number = 0;
 
-  // When a read fails, getline still returns the line so far, and errno has the reason only until the next call.
-  for (ssize_t size; (size = getline(&line, &room, stdin)) >= 0 && !ferror(stdin);) {
-    snprintf(where, sizeof where, "office: line %zu", ++line_number);
-    if (!receive(&tables, wants_days ? &pile : NULL, where, line, (size_t)size)) status = 1;
-
-    // The link won't deliver a message again, so its hauls go out before we take the next.
-    if (fflush(stdout) || ferror(stdout)) {
-      fprintf(stderr, "%s: can't write its hauls: %s\n", where, strerror(errno));
-      exit(2);
+  // Even with --days, each message is read as it comes, so that a bad one is reported while the link is open.
+  for (Line line; next_line(&reader, &line);) {
+    Message message;
+    if (!read_message(&tables, line, &message)) {
+      status = 1;
+      continue;
     }
+
+    if (options.days) {
+      keep(&pile, message.bytes);
+    } else {
+      print_at_once(&message.record, line.number);
+    }
+    catchpack_drop_Record(&message.record);
   }
 
-  if (!feof(stdin)) {
-    perror("office");
+  if (reader.error) {
+    fprintf(stderr, "office: %s\n", strerror(reader.error));
     status = 2;
   }
 
-  if (wants_days) print_days(&tables, &pile, wants_traffic);
-  free(line);
+  if (options.days) print_days(&tables, &pile, options.traffic);
+  free(reader.buffer);
   catchpack_drop_Tables(&tables);
   return status;
 }
