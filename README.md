@@ -160,6 +160,7 @@ This is how many in 1,000 damaged messages were read as something else. For each
 | 4 to 8 | 30 | 6 | 4 | 132 | 1,000 |
 | 1 | 30 | 5 | 4 | 233 | 1,000 |
 | none | 30 | 0 | 13 | 732 | 1,000 |
+| 1 to 8, of any gear and species | 340 | 3 | 2 | 60 | 1,000 |
 
 ## What's proved
 These hold for any tables, any report and any pile. **They're about what messages say, which may not be what the boat caught.** Nothing proves that a message arrived intact, that the boat and the office have the same tables for one version, or that a changed report got a new revision.

@@ -62,12 +62,12 @@ static catchpack_RecordOrUnreadable unpack(const catchpack_Tables *tables, const
   return catchpack_unpack(tables, (catchpack_Bytes){.data = bytes, .size = size});
 }
 
-// Packs a report, reads its messages from the last to the first, and frees it.
-static void expect_round_trip(const catchpack_Tables *tables, catchpack_Report report, int64_t max_size) {
-  catchpack_U8ListListOrRefusal packed = catchpack_pack(tables, &report, max_size);
+// Packs a report, and reads its messages from the last to the first.
+static void expect_round_trip(const catchpack_Tables *tables, const catchpack_Report *report, int64_t max_size) {
+  catchpack_U8ListListOrRefusal packed = catchpack_pack(tables, report, max_size);
   EXPECT(packed.kind == catchpack_U8ListListOrRefusal_ok);
 
-  size_t end = report.hauls.size;
+  size_t end = report->hauls.size;
   for (size_t m = packed.ok.size; m-- > 0;) {
     catchpack_U8List message = packed.ok.data[m];
     EXPECT((int64_t)message.size <= max_size);
@@ -75,20 +75,19 @@ static void expect_round_trip(const catchpack_Tables *tables, catchpack_Report r
     EXPECT(read.kind == catchpack_RecordOrUnreadable_ok);
 
     catchpack_Header header = read.ok.header;
-    EXPECT(header.vessel == report.vessel && header.day == report.day);
-    EXPECT(header.revision == report.revision);
-    EXPECT((size_t)header.haul_count == report.hauls.size);
+    EXPECT(header.vessel == report->vessel && header.day == report->day);
+    EXPECT(header.revision == report->revision);
+    EXPECT((size_t)header.haul_count == report->hauls.size);
     EXPECT((size_t)header.first_haul + read.ok.hauls.size == end);
     end = (size_t)header.first_haul;
     for (size_t i = 0; i < read.ok.hauls.size; i++) {
-      EXPECT(is_same_haul(read.ok.hauls.data[i], report.hauls.data[end + i]));
+      EXPECT(is_same_haul(read.ok.hauls.data[i], report->hauls.data[end + i]));
     }
     catchpack_drop_Record(&read.ok);
   }
 
   EXPECT(end == 0);
   catchpack_drop_U8ListList(&packed.ok);
-  free_report(&report);
 }
 
 // Sends a report and loses every other message. Then it sends again just what the office says is missing.
@@ -143,7 +142,8 @@ static void *send_random_days(void *boat) {
     if (haul_count % 2) report.revision = (int64_t)haul_count;
     int64_t max_size = 50 + (int64_t)below(&seed, 291) + (report.revision ? 2 : 0);
     expect_recovery(tables, &report, max_size);
-    expect_round_trip(tables, report, max_size);
+    expect_round_trip(tables, &report, max_size);
+    free_report(&report);
   }
   return NULL;
 }
@@ -161,7 +161,9 @@ static void test_fullest_day(const catchpack_Tables *tables) {
   int64_t sizes[] = {50, 340, 1960, INT64_MAX};
   for (size_t i = 0; i < COUNT(sizes); i++) {
     uint64_t seed = i;
-    expect_round_trip(tables, random_report(&seed, &sample_definition, 99, 100), sizes[i]);
+    catchpack_Report report = random_report(&seed, &sample_definition, 99, 100);
+    expect_round_trip(tables, &report, sizes[i]);
+    free_report(&report);
   }
 }
 
@@ -176,10 +178,13 @@ static void test_large_tables(void) {
   catchpack_TablesOrBadTables made = catchpack_Tables_new(&definition);
   EXPECT(made.kind == catchpack_TablesOrBadTables_ok);
 
-  // The first report's hauls use lists, and the second's use masks.
   uint64_t seed = 2;
-  expect_round_trip(&made.ok, random_report(&seed, &definition, 99, 1), 1960);
-  expect_round_trip(&made.ok, random_report(&seed, &definition, 3, 10), 10000);
+  catchpack_Report with_lists = random_report(&seed, &definition, 99, 1);
+  catchpack_Report with_masks = random_report(&seed, &definition, 3, 10);
+  expect_round_trip(&made.ok, &with_lists, 1960);
+  expect_round_trip(&made.ok, &with_masks, 10000);
+  free_report(&with_masks);
+  free_report(&with_lists);
   catchpack_drop_Tables(&made.ok);
 }
 
@@ -270,30 +275,9 @@ static bool is_read(const catchpack_Tables *tables, const uint8_t *bytes, size_t
   return true;
 }
 
-// There's no checksum, so some damage gets through. This counts cuts and flips together, in long messages.
-static void test_damage(const catchpack_Tables *tables) {
-  uint64_t seed = 3;
-  size_t tried = 0, missed = 0;
-  for (int day = 0; day < 200; day++) {
-    catchpack_Report report = random_report(&seed, &sample_definition, 1 + below(&seed, 8), 20);
-    catchpack_U8ListListOrRefusal packed = catchpack_pack(tables, &report, 340);
-    EXPECT(packed.kind == catchpack_U8ListListOrRefusal_ok);
-    catchpack_U8List message = packed.ok.data[0];
-    for (size_t at = 0; at < message.size; at++, tried += 2) {
-      uint8_t bit = (uint8_t)(1 << below(&seed, 8));
-      missed += is_read(tables, message.data, at);
-      message.data[at] ^= bit;
-      missed += is_read(tables, message.data, message.size);
-      message.data[at] ^= bit;
-    }
-    catchpack_drop_U8ListList(&packed.ok);
-    free_report(&report);
-  }
+static void test_empty_message(const catchpack_Tables *tables) { EXPECT(!is_read(tables, NULL, 0)); }
 
-  printf("%zu of %zu damaged messages were read\n", missed, tried);
-  EXPECT(missed * 100 < tried * 3);
-  EXPECT(!is_read(tables, NULL, 0));
-
+static void test_huge_message(const catchpack_Tables *tables) {
   static uint8_t huge[1 << 20];
   memset(huge, 1, sizeof huge);
   EXPECT(!is_read(tables, huge, sizeof huge));
@@ -314,8 +298,15 @@ static void count(Tally *tally, bool was_read) {
 
 static size_t read_in_1000(Tally tally) { return (2000 * tally.read + tally.tried) / (2 * tally.tried); }
 
-// Tries every way to cut a message short, or to flip one bit, that leaves its version's byte alone.
-// It also adds up to eight zero bytes at the end, as a link with packets of a fixed size would.
+static bool is_read_flipped(const catchpack_Tables *tables, catchpack_U8List message, size_t at, int bit) {
+  message.data[at] ^= 1 << bit;
+  bool was_read = is_read(tables, message.data, message.size);
+  message.data[at] ^= 1 << bit;
+  return was_read;
+}
+
+// Tries every way to cut a message short or to flip one bit. It also adds up to eight zero bytes at the end, as a
+// link with packets of a fixed size would. Damage to the version's byte never gets through, so it isn't counted.
 static void try_damage(const catchpack_Tables *tables, catchpack_U8List message, Damage *damage) {
   uint8_t *padded = calloc(message.size + 8, 1);
   EXPECT(padded);
@@ -323,33 +314,35 @@ static void try_damage(const catchpack_Tables *tables, catchpack_U8List message,
   for (size_t zeros = 1; zeros <= 8; zeros++) count(&damage->pads, is_read(tables, padded, message.size + zeros));
   free(padded);
 
+  EXPECT(!is_read(tables, message.data, 0));
+  for (int bit = 0; bit < 8; bit++) EXPECT(!is_read_flipped(tables, message, 0, bit));
+
   for (size_t at = 1; at < message.size; at++) {
     count(&damage->cuts, is_read(tables, message.data, at));
     for (int bit = 0; bit < 8; bit++) {
-      message.data[at] ^= 1 << bit;
-      bool was_read = is_read(tables, message.data, message.size);
-      message.data[at] ^= 1 << bit;
+      bool was_read = is_read_flipped(tables, message, at, bit);
       count(&damage->flips, was_read);
       if (at >= message.size - 2) count(&damage->last_flips, was_read);
     }
   }
 }
 
-// Damages a trawler's days. Each haul has about a third of the first nine species.
-static Damage damage_days(const catchpack_Tables *tables, size_t least_hauls, size_t most_hauls, int64_t max_size) {
-  int64_t trawl[] = {6};
-  catchpack_Definition trawler = sample_definition;
-  trawler.gears = (catchpack_IntList)LIST(trawl);
-  trawler.species.size = 9;
+// A kind of day. Its hauls have the gears in `choices`, and about `percent` in 100 of the species there.
+typedef struct {
+  const catchpack_Definition *choices;
+  size_t percent, least_hauls, most_hauls;
+  int64_t max_size;
+} Fishing;
 
+static Damage damage_days(const catchpack_Tables *tables, Fishing fishing) {
   uint64_t seed = 4;
   Damage damage = {0};
   for (int day = 0; day < 1000; day++) {
-    size_t haul_count = least_hauls + below(&seed, most_hauls - least_hauls + 1);
-    catchpack_Report report = random_report(&seed, &trawler, haul_count, 33);
-    report.vessel = random_in(&seed, trawler.vessels);
-    report.day = random_in(&seed, trawler.days);
-    catchpack_U8ListListOrRefusal packed = catchpack_pack(tables, &report, max_size);
+    size_t haul_count = fishing.least_hauls + below(&seed, fishing.most_hauls - fishing.least_hauls + 1);
+    catchpack_Report report = random_report(&seed, fishing.choices, haul_count, fishing.percent);
+    report.vessel = random_in(&seed, fishing.choices->vessels);
+    report.day = random_in(&seed, fishing.choices->days);
+    catchpack_U8ListListOrRefusal packed = catchpack_pack(tables, &report, fishing.max_size);
     EXPECT(packed.kind == catchpack_U8ListListOrRefusal_ok);
     for (size_t m = 0; m < packed.ok.size; m++) try_damage(tables, packed.ok.data[m], &damage);
     catchpack_drop_U8ListList(&packed.ok);
@@ -358,21 +351,27 @@ static Damage damage_days(const catchpack_Tables *tables, size_t least_hauls, si
   return damage;
 }
 
-// The shorter a message, the more of its damage gets through. These are the rows of README.md's table.
-static void test_damage_figures(const catchpack_Tables *tables) {
+// There's no checksum, so some damage gets through, and more in shorter messages. These are the rows of
+// README.md's table.
+static void test_damage(const catchpack_Tables *tables) {
+  int64_t trawl[] = {6};
+  catchpack_Definition trawler = sample_definition;
+  trawler.gears = (catchpack_IntList)LIST(trawl);
+  trawler.species.size = 9;
+
   struct {
-    size_t least_hauls, most_hauls;
-    int64_t max_size;
+    Fishing fishing;
     size_t cuts, pads, flips, last_flips;
   } rows[] = {
-      {4, 8, 340, 3, 1, 54, 1000},
-      {4, 8, 30, 6, 4, 132, 1000},
-      {1, 1, 30, 5, 4, 233, 1000},
-      {0, 0, 30, 0, 13, 732, 1000},
+      {{&trawler, 33, 4, 8, 340}, 3, 1, 54, 1000},
+      {{&trawler, 33, 4, 8, 30}, 6, 4, 132, 1000},
+      {{&trawler, 33, 1, 1, 30}, 5, 4, 233, 1000},
+      {{&trawler, 33, 0, 0, 30}, 0, 13, 732, 1000},
+      {{&sample_definition, 20, 1, 8, 340}, 3, 2, 60, 1000},
   };
 
   for (size_t i = 0; i < COUNT(rows); i++) {
-    Damage damage = damage_days(tables, rows[i].least_hauls, rows[i].most_hauls, rows[i].max_size);
+    Damage damage = damage_days(tables, rows[i].fishing);
     size_t cuts = read_in_1000(damage.cuts), pads = read_in_1000(damage.pads);
     size_t flips = read_in_1000(damage.flips), last_flips = read_in_1000(damage.last_flips);
     printf("row %zu, read in 1000: %zu cuts, %zu pads, %zu flips, %zu in the last two bytes\n", i + 1, cuts, pads,
@@ -382,8 +381,9 @@ static void test_damage_figures(const catchpack_Tables *tables) {
   }
 }
 
-// A thousand vessels each send the sample day on 100 days, in two messages that both arrive once or twice.
-static void test_large_pile(const catchpack_Tables *tables, int64_t first_day, bool is_repeated) {
+// A thousand vessels each send the sample day on 100 days, in two messages that each arrive in 1 or 2 copies.
+static void test_large_pile(const catchpack_Tables *tables, size_t copies) {
+  const int64_t first_day = 20800;
   catchpack_Catch first[] = {{1, 4210}, {2, 960}, {21, 38}}, second[] = {{2, 1475}, {1, 3890}};
   catchpack_Catch last[] = {{1, 12040}, {2, 310}, {3, 2200}, {5, 7350}, {6, 95}, {8, 41}, {9, 160}};
   catchpack_Haul hauls[] = {{522, 6, LIST(first)}, {522, 6, LIST(second)}, {523, 6, {0}}, {573, 6, LIST(last)}};
@@ -398,7 +398,7 @@ static void test_large_pile(const catchpack_Tables *tables, int64_t first_day, b
     catchpack_U8ListListOrRefusal packed = catchpack_pack(tables, &report, 30);
     EXPECT(packed.kind == catchpack_U8ListListOrRefusal_ok && packed.ok.size == 2);
     sent[i] = packed.ok;
-    for (size_t k = 0; k < (is_repeated ? 4 : 2); k++) {
+    for (size_t k = 0; k < 2 * copies; k++) {
       pile[size++] = (catchpack_U8List){.data = sent[i].data[k % 2].data, .size = sent[i].data[k % 2].size};
     }
   }
@@ -506,10 +506,11 @@ int main(void) {
   test_bad_tables();
   test_out_of_memory();
   test_other_versions(&tables);
+  test_empty_message(&tables);
+  test_huge_message(&tables);
   test_damage(&tables);
-  test_damage_figures(&tables);
-  test_large_pile(&tables, 20825, true);
-  test_large_pile(&tables, 20800, false);
+  test_large_pile(&tables, 1);
+  test_large_pile(&tables, 2);
   test_unreadable_in_pile(&tables);
   test_day_under_two_versions();
   catchpack_drop_Tables(&tables);
