@@ -9,9 +9,9 @@ import ./catchpack {
 import ./src/day { Entry, Run, covers, records_of }
 import ./src/format { message_for }
 import ./src/hauls { Haul, is_same_haul }
-import ./src/message { Header, Record, end_in, first_haul_in, unpack }
+import ./src/message { Header, Record, end_in, first_haul_in, says, unpack }
 import ./src/order { is_ascending }
-import ./src/pile { gather, is_readable, of_day, read_pile, reads_as }
+import ./src/pile { gather, is_readable, of_day, read_pile }
 import ./src/tables { Definition, Tables }
 import ./src/traffic { Arrival }
 
@@ -214,7 +214,7 @@ pub fn only_contents_matter(tables: Tables, a: [List<u8>], b: [List<u8>]) -> Boo
 // Whether a message can be read, and names this vessel and day.
 spec fn is_for(tables: Tables, message: [u8], vessel: Int, day: Int) -> Bool {
   any record: Record {
-    reads_as(tables, message, record)
+    says(tables, message, record.header, record.hauls)
       and record.header.vessel == vessel
       and record.header.day == day
   }

@@ -66,14 +66,16 @@ spec fn counts_agree(records: [Record], haul_count: Int) -> Bool {
   every record in records { record.header.haul_count == haul_count }
 }
 
-spec fn positions_of(arrived: [PlacedHaul]) -> [Int] { arrived.map(placed => placed.position) }
+spec fn placed_positions(arrived: [PlacedHaul]) -> [Int] { arrived.map(placed => placed.position) }
 
 // Whether these are the records' hauls and no others, each once and in order.
 spec fn is_merge(arrived: [PlacedHaul], records: [Record]) -> Bool {
-  is_ascending(positions_of(arrived))
+  is_ascending(placed_positions(arrived))
     and (every placed in arrived { was_sent(records, placed.position, placed.haul) })
     and every position: Int {
-      if any record in records { covers(record, position) } { positions_of(arrived).has(position) }
+      if any record in records { covers(record, position) } {
+        placed_positions(arrived).has(position)
+      }
     }
 }
 
@@ -104,7 +106,7 @@ pub spec fn is_status_of(status: Status, records: [Record]) -> Bool {
     :incomplete(IncompleteDay { haul_count, arrived, missing }) => counts_agree(records, haul_count)
       and hauls_agree(records)
       and is_merge(arrived, records)
-      and are_gaps(missing, positions_of(arrived), haul_count)
+      and are_gaps(missing, placed_positions(arrived), haul_count)
       and missing.size > 0
     :in_conflict => not hauls_agree(records)
       or any record in records { not counts_agree(records, record.header.haul_count) }
@@ -161,7 +163,7 @@ fn status_of(records: [Record], haul_count: Int) -> Status {
     return :incomplete(IncompleteDay { haul_count, arrived, missing })
   }
 
-  proof fills_range(positions_of(arrived), haul_count)
+  proof fills_range(placed_positions(arrived), haul_count)
   hauls = arrived.map(placed => placed.haul)
   :complete(CompleteDay { totals: totals_of(hauls), hauls })
 }
@@ -195,7 +197,7 @@ fn merged(records: [Record]) -> List<PlacedHaul>? {
 
   positions = hauls.keys().sorted()
   arrived = positions.map(position => PlacedHaul { position, haul: hauls[position] })
-  prove positions_of(arrived) == positions
+  prove placed_positions(arrived) == positions
   prove every position: Int {
     if hauls.has(position) { positions.has(position) }
   }
@@ -306,7 +308,7 @@ proof fn merge_is_unique(a: [PlacedHaul], b: [PlacedHaul], records: [Record]) {
 
   claim a == b
 
-  same_members_sorted(positions_of(a), positions_of(b), (x, y) => x < y)
+  same_members_sorted(placed_positions(a), placed_positions(b), (x, y) => x < y)
 }
 
 proof fn runs_are_unique(a: [Run], b: [Run], count: Int) {

@@ -5,7 +5,7 @@ import leb128
 import ./hauls { Catch, Haul }
 import ./message { Header }
 import ./number { Digit, bytes_of, stacked }
-import ./presence { Presence, is_list_shorter }
+import ./presence { Presence, is_list_no_longer }
 import ./tables { Range, Tables }
 
 // The one message that has this header and these hauls, whose catches are in order of species.
@@ -44,7 +44,7 @@ pub spec fn digits_of_haul(tables: Tables, haul: Haul) -> [Digit] {
 pub spec fn digits_of_species(presence: Presence, positions: [Int]) -> [Digit] {
   count = presence.species_count
   forms = presence.longest_list + 2
-  if is_list_shorter(positions.size, count) {
+  if is_list_no_longer(positions.size, count) {
     [Digit { value: positions.size, radix: forms }] + digits_of_list(positions, count)
   } else {
     [Digit { value: forms - 1, radix: forms }] + digits_of_mask(positions, count)

@@ -124,13 +124,15 @@ pub spec fn first_haul_in(tables: Tables, message: [u8]) -> Int {
 
 // The position after a message's last haul.
 pub spec fn end_in(tables: Tables, message: [u8]) -> Int {
-  first_haul_in(tables, message) + haul_count_in(tables, after_header(tables, number_in(message)))
+  first_haul_in(tables, message)
+    + count_held_hauls(tables, after_header(tables, number_in(message)))
 }
 
-spec fn haul_count_in(tables: Tables, n: Int) -> Int {
+// How many hauls a message's number holds, once its header is gone.
+spec fn count_held_hauls(tables: Tables, n: Int) -> Int {
   decreases n
 
-  if n <= 1 { 0 } else { 1 + haul_count_in(tables, after_haul(tables, n)) }
+  if n <= 1 { 0 } else { 1 + count_held_hauls(tables, after_haul(tables, n)) }
 }
 
 // Whether the bytes are read as this header and these hauls.
@@ -306,7 +308,7 @@ pub proof fn ends_after_hauls(tables: Tables, message: [u8], header: Header, hau
 proof fn counts_hauls(tables: Tables, n: Int, hauls: [Haul]) {
   require holds_hauls(tables, n, hauls)
 
-  claim haul_count_in(tables, n) == hauls.size
+  claim count_held_hauls(tables, n) == hauls.size
 
   if hauls.size > 0 {
     counts_hauls(tables, after_haul(tables, n), hauls[..hauls.size - 1])

@@ -14,21 +14,17 @@ pub data Gathered { entries: List<Entry>, unreadable: List<BadMessage> }
 // A place in the pile counts from 0.
 pub data BadMessage { place: Size, reason: Unreadable }
 
-// Whether a message is read as this record.
-pub spec fn reads_as(tables: Tables, message: [u8], record: Record) -> Bool {
-  says(tables, message, record.header, record.hauls)
-}
-
 // Whether these are the pile's readable messages, each just once and with what it's read as.
 pub spec fn are_arrivals_of(tables: Tables, arrivals: [Arrival], pile: [List<u8>]) -> Bool {
   arrivals.all_distinct(arrival => arrival.message) and every arrival: Arrival {
     arrivals.has(arrival)
-      == (pile.has(arrival.message) and reads_as(tables, arrival.message, arrival.record))
+      == (pile.has(arrival.message)
+        and says(tables, arrival.message, arrival.record.header, arrival.record.hauls))
   }
 }
 
 pub spec fn is_readable(tables: Tables, message: [u8]) -> Bool {
-  any record: Record { reads_as(tables, message, record) }
+  any record: Record { says(tables, message, record.header, record.hauls) }
 }
 
 // Whether a message can't be read, and this is why.
@@ -143,7 +139,7 @@ fn entries_of(arrivals: [Arrival]) -> List<Entry> {
 // The rest of this file is only for the proofs.
 
 proof fn read_is_sound(tables: Tables, message: [u8], record: Record) {
-  require reads_as(tables, message, record)
+  require says(tables, message, record.header, record.hauls)
 
   claim is_sound(record)
 }

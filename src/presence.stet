@@ -72,13 +72,13 @@ pub spec fn Presence.after(self, n: Int) -> Int {
 }
 
 // Whether a list of this many positions is no longer than a mask.
-pub spec fn is_list_shorter(size: Int, species_count: Int) -> Bool {
+pub spec fn is_list_no_longer(size: Int, species_count: Int) -> Bool {
   power(species_count, size) <= power(2, species_count)
 }
 
 // Whether n's lowest digits are the shorter form for the positions that they name.
 pub spec fn Presence.has_shorter_form(self, n: Int) -> Bool {
-  (n % @form_radix() != @mask_form()) == is_list_shorter(@positions_in(n).size, @species_count)
+  (n % @form_radix() != @mask_form()) == is_list_no_longer(@positions_in(n).size, @species_count)
 }
 
 pub fn Presence.push(self, edit number: Number, positions: [Int]) {
@@ -114,7 +114,7 @@ pub fn Presence.pop(self, edit number: Number) -> List<Int>? {
   form = number.pop(@form_radix())
   if form != @mask_form() { return number.pop_all(List.filled(form, @species_count)) }
 
-  positions = positions_of(number.pop_all(List.filled(@species_count, 2)))
+  positions = positions_in_mask(number.pop_all(List.filled(@species_count, 2)))
   proof ascending_fit(positions, @species_count)
   if positions.size <= @longest_list { return none }
   positions
@@ -133,7 +133,7 @@ fn mask_of(positions: [Int], species_count: Size) -> List<Int> {
   mask
 }
 
-fn positions_of(mask: [Int]) -> List<Int> {
+fn positions_in_mask(mask: [Int]) -> List<Int> {
   claim result == ones_in(mask)
 
   var positions = List<Int>()

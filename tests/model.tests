@@ -37,7 +37,7 @@ fn coded(code: Int, codes: [Int]) -> Digit {
   Digit { value: codes.count(other => other < code), radix: codes.size }
 }
 
-fn is_list_shorter(size: Int, species_count: Int) -> Bool {
+fn is_list_no_longer(size: Int, species_count: Int) -> Bool {
   list = plain_bytes(List.filled(size, Digit { value: 0, radix: species_count }))
   mask = plain_bytes(List.filled(species_count, Digit { value: 0, radix: 2 }))
   (list.size, list) <= (mask.size, mask)
@@ -47,10 +47,10 @@ fn haul_digits(definition: Definition, haul: Haul) -> List<Digit> {
   codes = definition.species.map(entry => entry.code).sorted()
   caught = haul.catches.map(item => item.species).sorted()
   list_sizes =
-    List.filled_by(codes.size + 1, size => size).count(size => is_list_shorter(size, codes.size))
+    List.filled_by(codes.size + 1, size => size).count(size => is_list_no_longer(size, codes.size))
 
   var digits: List<Digit> = [coded(haul.area, definition.areas), coded(haul.gear, definition.gears)]
-  if is_list_shorter(caught.size, codes.size) {
+  if is_list_no_longer(caught.size, codes.size) {
     digits.push(Digit { value: caught.size, radix: list_sizes + 1 })
     for code in caught { digits.push(coded(code, codes)) }
   } else {
