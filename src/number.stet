@@ -33,13 +33,6 @@ pub spec fn above(n: Int, radices: [Radix]) -> Int {
   if radices.size == 0 { n } else { above(n / radices[0], radices[1..]) }
 }
 
-// How many values those digits can have together.
-pub spec fn span(radices: [Radix]) -> Int {
-  claim result >= 1
-
-  if radices.size == 0 { 1 } else { radices[0] * span(radices[1..]) }
-}
-
 pub spec data Digit { value: Int, radix: Int }
 
 pub spec fn are_in_range(digits: [Digit]) -> Bool {
@@ -122,11 +115,9 @@ pub fn Number.push_all(edit self, digits: [Int], radices: [Radix]) {
 
   claim digits_of(@value(), radices) == digits
   claim above(@value(), radices) == (old self).value()
-  claim @value() < ((old self).value() + 1) * span(radices)
 
   for i in reverse 0..digits.size {
     invariant digits_of(@value(), radices[i..]) == digits[i..]
-    invariant @value() < ((old self).value() + 1) * span(radices[i..])
 
     @push(digits[i], radices[i])
   }

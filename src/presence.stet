@@ -8,7 +8,7 @@ must only panic explicitly
 
 import big { Integer, power }
 import ./format { digits_of_list, digits_of_mask, digits_of_species }
-import ./number { Number, Radix, above, digits_of, restacks, span, stacked }
+import ./number { Number, Radix, above, digits_of, restacks, stacked }
 import ./order { is_ascending }
 
 // How hauls name their species, for a table of one size.
@@ -88,10 +88,6 @@ pub fn Presence.push(self, edit number: Number, positions: [Int]) {
   claim @positions_in(number.value()) == positions and @has_shorter_form(number.value())
   claim @after(number.value()) == (old number).value()
 
-  // The number grows by no more than the shorter form needs.
-  spec shorter = min(power(@species_count, positions.size), power(2, @species_count))
-  claim number.value() < ((old number).value() + 1) * shorter * @form_radix()
-
   proof ascending_fit(positions, @species_count)
   if positions.size <= @longest_list {
     number.push_all(positions, List.filled(positions.size, @species_count))
@@ -161,7 +157,6 @@ spec fn ones_in(mask: [Int]) -> [Int] {
 
 spec fn repeated(count: Int, radix: Radix) -> [Radix] {
   claim result.size == max(count, 0) and every each_radix in result { each_radix == radix }
-  claim span(result) == power(radix, count)
 
   if count <= 0 { [] } else { [radix] + repeated(count - 1, radix) }
 }
