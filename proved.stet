@@ -6,14 +6,16 @@ import leb128
 import ./catchpack {
   Report, boundary, checked_report, is_allowed_report, is_same_report, pack, pack_only, size_of,
 }
-import ./src/day { Entry, Run, covers, records_of }
+import ./src/arrival { Arrival, of_day, records_of }
+import ./src/day { Entry }
 import ./src/format { message_for }
 import ./src/hauls { Haul, is_same_haul }
+import ./src/merge { covers }
 import ./src/message { Header, Record, end_in, first_haul_in, says, unpack }
 import ./src/order { is_ascending }
-import ./src/pile { gather, is_readable, of_day, read_pile }
+import ./src/pile { gather, is_readable, read_pile }
+import ./src/runs { Run }
 import ./src/tables { Definition, Tables }
-import ./src/traffic { Arrival }
 
 // Each message of a packed report can be read with no other. It has the report's vessel, day,
 // revision and number of hauls, and says where its own hauls belong. Together they have each haul

@@ -2,7 +2,8 @@
 
 part of proved
 
-import /src/day { entry_is_unique, is_entry_of, is_sound, of_revision, parts_agree }
+import /src/arrival { is_sound }
+import /src/day { entry_is_unique, is_entry_of, of_revision, parts_agree }
 import /src/pile { are_arrivals_of, are_entries_of, days_of }
 
 proof fn entries_are_unique(a: [Entry], from_a: [Arrival], b: [Entry], from_b: [Arrival]) {

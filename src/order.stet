@@ -25,3 +25,17 @@ pub fn first_repeat(codes: [Int]) -> Int? {
 
   none
 }
+
+// The rest of this file is only for the proofs.
+
+pub proof fn fills_range(positions: [Int], count: Int) {
+  require count >= 0, is_ascending(positions)
+  require every position in positions { 0 <= position < count }
+  require every position in 0..count { positions.has(position) }
+
+  claim positions == range_list(0, count)
+
+  prove every position in positions { range_list(0, count)[position] == position }
+
+  same_members_sorted(positions, range_list(0, count), (a, b) => a < b)
+}

@@ -2,11 +2,11 @@
 
 must only panic explicitly
 
-import ./day { Entry, entry_of, is_entry_of, is_sound }
+import ./arrival { Arrival, is_sound, of_day }
+import ./day { Entry, entry_of, is_entry_of }
 import ./message { Record, Unreadable, is_marked, says, unpack }
 import ./order { is_ascending }
 import ./tables { Tables }
-import ./traffic { Arrival }
 
 // The entries are sorted by vessel and then day, and the unreadable messages by their places.
 pub data Gathered { entries: List<Entry>, unreadable: List<BadMessage> }
@@ -43,10 +43,6 @@ spec fn are_unreadable(tables: Tables, listed: [BadMessage], pile: [List<u8>]) -
       bad.place < pile.size and is_reason(tables, pile[bad.place], bad.reason)
     })
     and every place, message in pile { is_readable(tables, message) or places.has(place) }
-}
-
-pub spec fn of_day(arrivals: [Arrival], vessel: Int, day: Int) -> [Arrival] {
-  arrivals.filter(each => (each.record.header.vessel, each.record.header.day) == (vessel, day))
 }
 
 pub spec fn days_of(entries: [Entry]) -> [(Int, Int)] {

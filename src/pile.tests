@@ -1,5 +1,5 @@
 import /catchpack { Report, pack }
-import ./day { Run }
+import ./runs { Run }
 import ./samples { cod, haul_of, small_tables }
 import ./traffic { Traffic }
 

@@ -2,10 +2,7 @@
 
 must only panic explicitly
 
-import ./message { Record }
-
-// A message that arrived, and what it says.
-pub data Arrival { message: [u8], record: Record }
+import ./arrival { Arrival }
 
 // A day's messages at any revision, and the sum of their whole lengths. `superseded` is how many of
 // those bytes are in messages below the day's highest revision.

@@ -3,9 +3,11 @@
 
 import random { Rng }
 import /catchpack { Report, pack, pack_only }
-import /src/day { CompleteDay, Entry, IncompleteDay, PlacedHaul, Run, Status }
+import /src/day { CompleteDay, Entry, IncompleteDay, Status }
 import /src/hauls { Haul }
+import /src/merge { PlacedHaul }
 import /src/pile { gather }
+import /src/runs { Run }
 import /src/samples { cod, haddock, halibut, haul_of, redfish, saithe, small_tables }
 import /src/totals { Total }
 import /src/traffic { Traffic }

@@ -1,0 +1,22 @@
+// A readable message from a pile, which is what all of gathering works on.
+
+must only panic explicitly
+
+import ./message { Record }
+import ./totals { can_be_added }
+
+// A message that arrived, and what it says.
+pub data Arrival { message: [u8], record: Record }
+
+// Whether a record's numbers are ones that some tables could allow.
+pub spec fn is_sound(record: Record) -> Bool {
+  0 <= record.header.first_haul
+    and record.header.first_haul + record.hauls.size <= record.header.haul_count <= u32.max_value()
+    and every haul in record.hauls { can_be_added(haul) }
+}
+
+pub spec fn records_of(arrivals: [Arrival]) -> [Record] { arrivals.map(arrival => arrival.record) }
+
+pub spec fn of_day(arrivals: [Arrival], vessel: Int, day: Int) -> [Arrival] {
+  arrivals.filter(each => (each.record.header.vessel, each.record.header.day) == (vessel, day))
+}
