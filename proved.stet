@@ -1,6 +1,6 @@
 // The laws that tie the library's calls together. Nothing here is part of the library.
 
-part proofs/splits, proofs/piles
+part proofs/splits, proofs/days, proofs/piles
 
 import leb128
 import ./catchpack {
@@ -14,7 +14,7 @@ import ./src/merge { covers }
 import ./src/message { Header, Record, end_in, first_haul_in, says, unpack }
 import ./src/order { is_ascending }
 import ./src/pile { gather, is_readable, read_pile }
-import ./src/runs { Run }
+import ./src/runs { Run, is_in_runs }
 import ./src/tables { Definition, Tables }
 
 // Each message of a packed report can be read with no other. It has the report's vessel, day,
@@ -122,10 +122,7 @@ spec fn is_plan(
     0 <= run.first <= run.last < report.hauls.size
       and size_of(tables, report, run.first, run.last + 1) <= max_size
       and every position in run.first..run.last + 1 { positions.has(position) }
-  })
-    and every position in positions {
-      any run in runs { run.first <= position <= run.last }
-    }
+  }) and every position in positions { is_in_runs(runs, position) }
 }
 
 // Nor is a boat refused, or made to pay for another message, where some other way of sending just

@@ -1,9 +1,7 @@
-// Why a pile's entries depend only on which messages it has, and are true to the reports.
+// Why a pile's entries depend only on which messages it has.
 
 part of proved
 
-import /src/arrival { is_sound }
-import /src/day { entry_is_unique, is_entry_of, of_revision, parts_agree }
 import /src/pile { are_arrivals_of, are_entries_of, days_of }
 
 proof fn entries_are_unique(a: [Entry], from_a: [Arrival], b: [Entry], from_b: [Arrival]) {
@@ -64,19 +62,4 @@ proof fn same_arrivals(
   prove every arrival in own_b { own_a.has(arrival) }
   prove own_a.all_distinct(arrival => arrival.message)
     and own_b.all_distinct(arrival => arrival.message)
-}
-
-proof fn entry_is_true(entry: Entry, report: Report, arrivals: [Arrival]) {
-  spec records = records_of(arrivals)
-
-  require is_entry_of(entry, arrivals), any record in records { is_part_of(record, report) }
-  require every record in records {
-    record.header.revision < report.revision or is_part_of(record, report)
-  }
-
-  claim is_true_to(entry, report, records)
-
-  current = of_revision(records, entry.revision)
-
-  parts_agree(entry.status, current, report.hauls)
 }

@@ -4,13 +4,11 @@ must only panic explicitly
 
 import ./arrival { Arrival, is_sound, records_of }
 import ./hauls { Haul }
-import ./merge {
-  PlacedHaul, covers, hauls_agree, is_merge, merge_is_unique, merged, placed_positions, was_sent,
-}
+import ./merge { PlacedHaul, hauls_agree, is_merge, merged, placed_positions, was_sent }
 import ./message { Header, Record }
 import ./order { fills_range }
-import ./runs { Run, are_gaps, gaps_in, is_in_runs, runs_are_unique }
-import ./totals { Total, are_totals, totals_are_unique, totals_of }
+import ./runs { Run, are_gaps, gaps_in }
+import ./totals { Total, are_totals, totals_of }
 import ./traffic { Traffic, is_traffic_of, traffic_of }
 
 // What the office knows of one vessel's day. The status is from just the highest revision that it
@@ -101,76 +99,4 @@ fn status_of(records: [Record], haul_count: Int) -> Status {
   proof fills_range(placed_positions(arrived), haul_count)
   hauls = arrived.map(placed => placed.haul)
   :complete(CompleteDay { totals: totals_of(hauls), hauls })
-}
-
-// The rest of this file is only for the proofs.
-
-spec fn have_same_members(a: [Record], b: [Record]) -> Bool {
-  (every record in a { b.has(record) }) and every record in b { a.has(record) }
-}
-
-// A day has only one right entry, whatever the order of its messages.
-pub proof fn entry_is_unique(a: Entry, for_a: [Arrival], b: Entry, for_b: [Arrival]) {
-  require is_entry_of(a, for_a), is_entry_of(b, for_b), is_permutation(for_a, for_b)
-  require a.vessel == b.vessel and a.day == b.day
-  require every arrival in for_a { is_sound(arrival.record) }
-
-  claim a == b
-
-  from_a = records_of(for_a)
-  from_b = records_of(for_b)
-  prove from_b.has(of_revision(from_a, a.revision)[0])
-    and from_a.has(of_revision(from_b, b.revision)[0])
-  prove a.revision == b.revision
-
-  same_status(b.status, of_revision(from_b, a.revision), of_revision(from_a, a.revision))
-  status_is_unique(a.status, b.status, of_revision(from_a, a.revision))
-}
-
-proof fn same_status(status: Status, a: [Record], b: [Record]) {
-  require is_status_of(status, a), have_same_members(a, b)
-
-  claim is_status_of(status, b)
-}
-
-proof fn status_is_unique(a: Status, b: Status, records: [Record]) {
-  require is_status_of(a, records), is_status_of(b, records)
-  require records.size > 0, every record in records { is_sound(record) }
-
-  claim a == b
-
-  count = records[0].header.haul_count
-  match (a, b) {
-    (:complete(x), :complete(y)) => { totals_are_unique(x.totals, y.totals, x.hauls) }
-    (:incomplete(x), :incomplete(y)) => {
-      merge_is_unique(x.arrived, y.arrived, records)
-      runs_are_unique(x.missing, y.missing, count)
-    }
-    (:complete(x), :incomplete(y)) | (:incomplete(y), :complete(x)) => {
-      gap = y.missing[0].first
-      prove is_in_runs(y.missing, gap) and was_sent(records, gap, x.hauls[gap])
-    }
-    else => {}
-  }
-}
-
-// Records that are all cut from one list of hauls give that list, unless they leave part of it out.
-pub proof fn parts_agree(status: Status, records: [Record], hauls: [Haul]) {
-  require is_status_of(status, records), records.size > 0
-  require every record in records {
-    first = record.header.first_haul
-    0 <= first <= hauls.size - record.hauls.size
-      and record.header.haul_count == hauls.size
-      and record.hauls == hauls[first..first + record.hauls.size]
-  }
-
-  claim match status {
-    :complete(day) => day.hauls == hauls
-    :incomplete(_) => any position in 0..hauls.size {
-      every record in records { not covers(record, position) }
-    }
-    :in_conflict => false
-  }
-
-  if status is :incomplete(day) { prove is_in_runs(day.missing, day.missing[0].first) }
 }
