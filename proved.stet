@@ -13,7 +13,7 @@ import ./src/hauls { Haul, is_same_haul }
 import ./src/merge { covers }
 import ./src/message { Header, Record, end_in, first_haul_in, says, unpack }
 import ./src/order { is_ascending }
-import ./src/pile { gather, is_readable, read_pile }
+import ./src/pile { arrivals_in, gather, is_readable }
 import ./src/runs { Run, is_in_runs }
 import ./src/tables { Definition, Tables }
 
@@ -204,8 +204,8 @@ pub fn only_contents_matter(tables: Tables, a: [List<u8>], b: [List<u8>]) -> Boo
 
   first = gather(tables, a).entries
   second = gather(tables, b).entries
-  spec from_a = read_pile(tables, a).0
-  spec from_b = read_pile(tables, b).0
+  spec from_a = arrivals_in(tables, a)
+  spec from_b = arrivals_in(tables, b)
   proof entries_are_unique(first, from_a, second, from_b)
   first == second
 }
@@ -233,8 +233,8 @@ pub fn others_cost_nothing(
 
   claim result
 
-  spec from_a = read_pile(tables, a).0
-  spec from_b = read_pile(tables, b).0
+  spec from_a = arrivals_in(tables, a)
+  spec from_b = arrivals_in(tables, b)
   proof same_arrivals(tables, a, from_a, b, from_b, vessel, day)
 
   in_a = gather(tables, a).entries
@@ -275,16 +275,15 @@ pub fn latest_report_is_booked(
   pile: [List<u8>],
   latest: Report,
 ) -> ProofOnly<Bool> {
-  proved require any arrival in read_pile(tables, pile).0 { is_part_of(arrival.record, latest) }
-  proved require every arrival in of_day(read_pile(tables, pile).0, latest.vessel, latest.day) {
+  proved require any arrival in arrivals_in(tables, pile) { is_part_of(arrival.record, latest) }
+  proved require every arrival in of_day(arrivals_in(tables, pile), latest.vessel, latest.day) {
     arrival.record.header.revision < latest.revision or is_part_of(arrival.record, latest)
   }
 
   claim result
 
   entries = gather(tables, pile).entries
-  arrivals = read_pile(tables, pile).0
-  spec own = of_day(arrivals, latest.vessel, latest.day)
+  spec own = of_day(arrivals_in(tables, pile), latest.vessel, latest.day)
   entry = entries.first_where(each => each.vessel == latest.vessel and each.day == latest.day)
     else return proof_only(false)
 

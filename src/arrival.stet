@@ -17,6 +17,11 @@ pub spec fn is_sound(record: Record) -> Bool {
 
 pub spec fn records_of(arrivals: [Arrival]) -> [Record] { arrivals.map(arrival => arrival.record) }
 
+// The vessel and the day that a message names.
+pub spec fn day_of(arrival: Arrival) -> (Int, Int) {
+  (arrival.record.header.vessel, arrival.record.header.day)
+}
+
 pub spec fn of_day(arrivals: [Arrival], vessel: Int, day: Int) -> [Arrival] {
-  arrivals.filter(each => (each.record.header.vessel, each.record.header.day) == (vessel, day))
+  arrivals.filter(arrival => day_of(arrival) == (vessel, day))
 }

@@ -2,7 +2,7 @@
 
 must only panic explicitly
 
-import ./arrival { Arrival, is_sound, records_of }
+import ./arrival { Arrival, day_of, is_sound, records_of }
 import ./hauls { Haul }
 import ./merge { PlacedHaul, hauls_agree, is_merge, merged, placed_positions, was_sent }
 import ./message { Header, Record }
@@ -67,9 +67,7 @@ pub fn entry_of(arrivals: [Arrival]) -> Entry {
   proved require arrivals.size > 0 and every arrival in arrivals { is_sound(arrival.record) }
 
   claim is_entry_of(result, arrivals)
-  claim any arrival in arrivals {
-    arrival.record.header.vessel == result.vessel and arrival.record.header.day == result.day
-  }
+  claim any arrival in arrivals { day_of(arrival) == (result.vessel, result.day) }
 
   newest = arrivals.max_by(each => each.record.header.revision) else panic("a day has a record")
   Header { vessel, day, revision, haul_count, .. } = newest.record.header

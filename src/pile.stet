@@ -2,7 +2,7 @@
 
 must only panic explicitly
 
-import ./arrival { Arrival, is_sound, of_day }
+import ./arrival { Arrival, day_of, is_sound, of_day }
 import ./day { Entry, entry_of, is_entry_of }
 import ./message { Record, Unreadable, is_marked, says, unpack }
 import ./order { is_ascending }
@@ -22,6 +22,9 @@ pub spec fn are_arrivals_of(tables: Tables, arrivals: [Arrival], pile: [List<u8>
         and says(tables, arrival.message, arrival.record.header, arrival.record.hauls))
   }
 }
+
+// The pile's readable messages, as `gather` reads them.
+pub spec fn arrivals_in(tables: Tables, pile: [List<u8>]) -> [Arrival] { read_pile(tables, pile).0 }
 
 pub spec fn is_readable(tables: Tables, message: [u8]) -> Bool {
   any record: Record { says(tables, message, record.header, record.hauls) }
@@ -55,9 +58,7 @@ pub spec fn are_entries_of(entries: [Entry], arrivals: [Arrival]) -> Bool {
   (every j in 0..days.size {
     every i in 0..j { days[i] < days[j] }
   })
-    and (every each in arrivals {
-      days.has((each.record.header.vessel, each.record.header.day))
-    })
+    and (every arrival in arrivals { days.has(day_of(arrival)) })
     and every entry in entries {
       is_entry_of(entry, of_day(arrivals, entry.vessel, entry.day))
     }
@@ -66,7 +67,7 @@ pub spec fn are_entries_of(entries: [Entry], arrivals: [Arrival]) -> Bool {
 // Puts each boat's day together. The messages may be in any order, and one that's repeated counts
 // once, even in the traffic. Nothing is kept between calls. The caller owns the result.
 export fn gather(tables: Tables, pile: [List<u8>]) -> Gathered {
-  spec read = read_pile(tables, pile).0
+  spec read = arrivals_in(tables, pile)
   claim are_arrivals_of(tables, read, pile) and are_entries_of(result.entries, read)
   claim are_unreadable(tables, result.unreadable, pile)
 
@@ -77,7 +78,7 @@ export fn gather(tables: Tables, pile: [List<u8>]) -> Gathered {
   Gathered { entries: entries_of(arrivals), unreadable }
 }
 
-pub fn read_pile(tables: Tables, pile: [List<u8>]) -> (List<Arrival>, List<BadMessage>) {
+fn read_pile(tables: Tables, pile: [List<u8>]) -> (List<Arrival>, List<BadMessage>) {
   claim are_arrivals_of(tables, result.0, pile) and are_unreadable(tables, result.1, pile)
   claim every arrival in result.0 { is_sound(arrival.record) }
 
@@ -108,6 +109,7 @@ fn entries_of(arrivals: [Arrival]) -> List<Entry> {
 
   claim are_entries_of(result, arrivals)
 
+  // The claims check this key against `day_of`, so the two are spelled apart.
   days = arrivals.group_by(each => (each.record.header.vessel, each.record.header.day))
   prove every key, group in days { group == of_day(arrivals, key.0, key.1) }
   keys = days.keys().sorted()
@@ -125,9 +127,7 @@ fn entries_of(arrivals: [Arrival]) -> List<Entry> {
     every i in 0..j { keys[i] < keys[j] }
   }
 
-  prove every each in arrivals {
-    keys.has((each.record.header.vessel, each.record.header.day))
-  }
+  prove every arrival in arrivals { keys.has(day_of(arrival)) }
 
   entries
 }
