@@ -1,4 +1,6 @@
+import ./src/hauls { Haul }
 import ./src/message { Record, unpack }
+import ./src/report { BadHaul }
 import ./src/samples {
   cod, haddock, halibut, haul_of, redfish, saithe, small_definition, small_tables,
 }

@@ -3,10 +3,9 @@
 part proofs/splits, proofs/days, proofs/piles
 
 import leb128
-import ./catchpack {
-  Report, boundary, checked_report, is_allowed_report, is_same_report, pack, pack_only, size_of,
-}
+import ./catchpack { pack, pack_only }
 import ./src/arrival { Arrival, of_day, records_of }
+import ./src/carrying { boundary, size_of }
 import ./src/day { Entry }
 import ./src/format { message_for }
 import ./src/hauls { Haul, is_same_haul }
@@ -14,6 +13,7 @@ import ./src/merge { covers }
 import ./src/message { Header, Record, end_in, first_haul_in, says, unpack }
 import ./src/order { is_ascending }
 import ./src/pile { arrivals_in, gather, is_readable }
+import ./src/report { Report, checked_report, is_allowed_report, is_same_report }
 import ./src/runs { Run, is_in_runs }
 import ./src/tables { Definition, Tables }
 

@@ -3,13 +3,14 @@
 
 part of proved
 
-import /catchpack { are_full, carries, carries_only, is_checked_report }
+import /src/carrying { are_full, carries, carries_only }
 import /src/format { digits_of_haul, digits_of_hauls, digits_of_header, position_of }
 import /src/hauls { is_checked }
 import /src/number {
   are_in_range, smaller_is_no_longer, stacked, stacking_grows, stacks_in_turn, top_decides,
 }
 import /src/presence { ascending_fit }
+import /src/report { is_checked_report }
 
 // If a report can be split at all, each of its hauls fits in a message of its own.
 proof fn fits_alone(tables: Tables, report: Report, cuts: [Int], max_size: Int, position: Int) {

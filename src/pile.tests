@@ -1,4 +1,5 @@
-import /catchpack { Report, pack }
+import /catchpack { pack }
+import ./report { Report }
 import ./runs { Run }
 import ./samples { cod, haul_of, small_tables }
 import ./traffic { Traffic }

@@ -2,11 +2,12 @@
 // never reads a message. There are few boats, days, revisions and hauls, so that they often clash.
 
 import random { Rng }
-import /catchpack { Report, pack, pack_only }
+import /catchpack { pack, pack_only }
 import /src/day { CompleteDay, Entry, IncompleteDay, Status }
 import /src/hauls { Haul }
 import /src/merge { PlacedHaul }
 import /src/pile { gather }
+import /src/report { Report }
 import /src/runs { Run }
 import /src/samples { cod, haddock, halibut, haul_of, redfish, saithe, small_tables }
 import /src/totals { Total }

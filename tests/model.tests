@@ -2,9 +2,10 @@
 // tie both to src/format.stet. This shares nothing with that file, so it catches a change to both.
 
 import random { Rng }
-import /catchpack { Report, pack, pack_only }
+import /catchpack { pack, pack_only }
 import /src/hauls { Catch, Haul }
 import /src/message { Header, unpack }
+import /src/report { Report }
 import /src/tables { Definition, Range, Species, Tables }
 
 data Digit { value: Int, radix: Int }
