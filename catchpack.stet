@@ -10,7 +10,7 @@
 must only panic explicitly
 
 import ./src/carrying {
-  are_full, cannot_send, carries, carries_only, is_excerpt, is_full, is_full_of, lacks_room,
+  all_positions, cannot_send, carries, is_excerpt, is_full, is_full_of, lacks_room,
 }
 import ./src/haul_digits { push_haul }
 import ./src/message { end_in, ends_after_hauls, first_haul_in, follows_format, holds_hauls, seal }
@@ -39,13 +39,16 @@ export fn pack(tables: Tables, report: Report, max_size: Int) -> List<List<u8>> 
       and every message in result { message.size <= max_size }
   }
 
+  // Each haul is in just one message, and a message only ends where the next haul wouldn't fit.
   claim if succeeds {
-    carries(tables, result, checked_report(tables, report), report.hauls.size)
-  }
-
-  // A message only ends where the next haul wouldn't fit.
-  claim if succeeds {
-    are_full(tables, result, checked_report(tables, report), report.hauls.size, max_size)
+    carries(
+      tables,
+      result,
+      checked_report(tables, report),
+      max_size,
+      all_positions(report),
+      report.hauls.size,
+    )
   }
 
   claim never panics
@@ -56,10 +59,10 @@ export fn pack(tables: Tables, report: Report, max_size: Int) -> List<List<u8>> 
   loop {
     decreases sorted.hauls.size - first
     invariant messages.size <= first
-    invariant carries(tables, messages, sorted, first)
-    invariant are_full(tables, messages, sorted, first, max_size)
+    invariant carries(tables, messages, sorted, max_size, all_positions(report), first)
 
     (message, end) = fill_message(tables, sorted, first, sorted.hauls.size, max_size)
+    prove is_full_of(tables, message, sorted, max_size, all_positions(report))
     messages.push(message)
     if end == sorted.hauls.size { return messages }
     first = end
@@ -86,7 +89,7 @@ export fn pack_only(
 
   claim if succeeds {
     (every position in positions { 0 <= position < report.hauls.size })
-      and carries_only(
+      and carries(
         tables,
         result,
         checked_report(tables, report),
@@ -95,6 +98,9 @@ export fn pack_only(
         report.hauls.size,
       )
   }
+
+  // Unlike `pack`, it sends nothing for a day with no hauls.
+  claim if succeeds and report.hauls.is_empty() { result.is_empty() }
 
   claim never panics
   claim terminates
@@ -114,7 +120,7 @@ export fn pack_only(
       and if first < stop { not positions.has(stop) }
 
     // The messages so far have just the hauls before `first` that were asked for.
-    invariant carries_only(tables, messages, sorted, max_size, positions, first)
+    invariant carries(tables, messages, sorted, max_size, positions, first)
 
     if not is_asked[first] {
       first += 1
@@ -123,9 +129,8 @@ export fn pack_only(
 
     if stop <= first { stop = end_of_run(is_asked, first) }
     (message, end) = fill_message(tables, sorted, first, stop, max_size)
-    proof ends_after_hauls(tables, message, sorted.header(first), sorted.hauls[first..end])
 
-    // These are what `carries_only` needs of the new message. Its proof is slow without them.
+    // These are what `carries` needs of the new message. Its proof is slow without them.
     prove first_haul_in(tables, message) == first and end_in(tables, message) == end
     prove is_full_of(tables, message, sorted, max_size, positions)
     messages.push(message)
@@ -186,6 +191,7 @@ fn fill_message(
   claim if succeeds {
     result.0.size <= max_size
       and first_haul_in(tables, result.0) == first
+      and end_in(tables, result.0) == result.1
       and is_excerpt(tables, result.0, report, first, result.1)
       and result.1 <= stop
       and (result.1 == stop or is_full(tables, report, first, result.1, max_size))
@@ -219,6 +225,7 @@ fn fill_message(
   }
 
   proof follows_format(tables, message, header, report.hauls[first..end])
+  proof ends_after_hauls(tables, message, header, report.hauls[first..end])
   if message.size > max_size { fail :header_too_long(message.size) }
   (message, end)
 }

@@ -5,7 +5,7 @@ part proofs/splits, proofs/days, proofs/piles
 import leb128
 import ./catchpack { pack, pack_only }
 import ./src/arrival { Arrival, of_day, records_of }
-import ./src/carrying { boundary, size_of }
+import ./src/carrying { all_positions, size_of }
 import ./src/day { Entry }
 import ./src/format { message_for }
 import ./src/hauls { Haul, is_same_haul }
@@ -28,9 +28,10 @@ pub fn report_comes_back(tables: Tables, report: Report, max_size: Int) -> Proof
 
   var hauls = List<Haul>()
   for i, message in messages {
-    invariant hauls.size == boundary(tables, messages, i, report.hauls.size)
+    invariant hauls.size == hauls_before(tables, messages, i)
     invariant hauls.size <= sent.hauls.size and hauls == sent.hauls[..hauls.size]
 
+    proof follows_on(tables, sent, messages, max_size, i)
     record = unpack(tables, message) catch _ { return proof_only(false) }
     Report { vessel, day, revision, .. } = report
     header = Header { vessel, day, haul_count: report.hauls.size, first_haul: hauls.size, revision }
@@ -38,36 +39,8 @@ pub fn report_comes_back(tables: Tables, report: Report, max_size: Int) -> Proof
     hauls.extend(record.hauls)
   }
 
+  proof follows_on(tables, sent, messages, max_size, messages.size)
   proof_only(is_same_report(Report { ..report, hauls }, report))
-}
-
-// Whether cutting a report at these positions, from its start to its end, gives messages that fit.
-spec fn is_split(tables: Tables, report: Report, cuts: [Int], max_size: Int) -> Bool {
-  cuts.size >= 2
-    and cuts[0] == 0
-    and cuts[cuts.size - 1] == report.hauls.size
-    and every i in 1..cuts.size {
-      0 <= cuts[i - 1] <= cuts[i] <= report.hauls.size
-        and size_of(tables, report, cuts[i - 1], cuts[i]) <= max_size
-    }
-}
-
-// A boat is never refused, or made to pay for another message, where some other way of splitting
-// its report between hauls would have avoided that.
-pub fn no_split_is_better(tables: Tables, report: Report, max_size: Int, cuts: [Int]) -> Bool {
-  proved require is_allowed_report(tables, report)
-  proved require is_split(tables, checked_report(tables, report), cuts, max_size)
-
-  claim result
-
-  spec sent = checked_report(tables, report)
-  prove every i in 0..sent.hauls.size { size_of(tables, sent, i, i + 1) <= max_size } by {
-    fits_alone(tables, sent, cuts, max_size, i)
-  }
-
-  messages = pack(tables, report, max_size) catch _ { return false }
-  proof stays_ahead(tables, sent, messages, cuts, max_size, min(messages.size, cuts.size - 1))
-  messages.size <= cuts.size - 1
 }
 
 // Each message that's sent again can be read with no other, and has the report's header. Together
@@ -125,6 +98,27 @@ spec fn is_plan(
   }) and every position in positions { is_in_runs(runs, position) }
 }
 
+// A boat is never refused, or made to pay for another message, where some other way of splitting
+// its report between hauls would have avoided that. A day with no hauls still takes one message.
+pub fn no_split_is_better(tables: Tables, report: Report, max_size: Int, runs: [Run]) -> Bool {
+  proved require is_allowed_report(tables, report)
+
+  spec sent = checked_report(tables, report)
+  proved require is_plan(tables, sent, runs, max_size, all_positions(report))
+  proved require report.hauls.size > 0 or size_of(tables, sent, 0, 0) <= max_size
+
+  claim result
+
+  prove every i in 0..sent.hauls.size { size_of(tables, sent, i, i + 1) <= max_size } by {
+    fits_alone(tables, sent, runs, max_size, all_positions(report), i)
+  }
+
+  messages = pack(tables, report, max_size) catch _ { return false }
+  if report.hauls.is_empty() { return messages.size == 1 }
+  proof one_run_each(tables, sent, messages, runs, max_size, all_positions(report))
+  messages.size <= runs.size
+}
+
 // Nor is a boat refused, or made to pay for another message, where some other way of sending just
 // the hauls that were asked for would have avoided that.
 pub fn no_plan_is_better(
@@ -143,11 +137,14 @@ pub fn no_plan_is_better(
   prove every position in positions {
     size_of(tables, sent, position, position + 1) <= max_size
   } by {
-    asked_fits_alone(tables, sent, runs, max_size, positions, position)
+    fits_alone(tables, sent, runs, max_size, positions, position)
   }
 
   messages = pack_only(tables, report, max_size, positions) catch _ { return false }
-  proof one_run_each(tables, sent, messages, runs, max_size, positions)
+  if report.hauls.size > 0 {
+    proof one_run_each(tables, sent, messages, runs, max_size, positions)
+  }
+
   messages.size <= runs.size
 }
 

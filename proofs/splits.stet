@@ -3,7 +3,7 @@
 
 part of proved
 
-import /src/carrying { are_full, carries, carries_only }
+import /src/carrying { carries }
 import /src/format { digits_of_haul, digits_of_hauls, digits_of_header, position_of }
 import /src/hauls { is_checked }
 import /src/number {
@@ -12,40 +12,21 @@ import /src/number {
 import /src/presence { ascending_fit }
 import /src/report { is_checked_report }
 
-// If a report can be split at all, each of its hauls fits in a message of its own.
-proof fn fits_alone(tables: Tables, report: Report, cuts: [Int], max_size: Int, position: Int) {
-  require is_checked_report(tables, report), is_split(tables, report, cuts, max_size)
-  require 0 <= position < report.hauls.size
+// Messages that carry a whole report each go on where the last one stopped.
+proof fn follows_on(tables: Tables, report: Report, messages: [List<u8>], max_size: Int, i: Int) {
+  require carries(tables, messages, report, max_size, all_positions(report), report.hauls.size)
+  require 0 <= i <= messages.size
 
-  claim size_of(tables, report, position, position + 1) <= max_size
+  spec sent = hauls_before(tables, messages, i)
+  claim sent
+    == if i < messages.size { first_haul_in(tables, messages[i]) } else { report.hauls.size }
 
-  i = cuts.find_where(cut => cut > position) else return
-  part_is_no_longer(tables, report, cuts[i - 1], position, position + 1, cuts[i])
+  prove if sent < report.hauls.size { all_positions(report).has(sent) }
 }
 
-// The first `count` full messages hold at least as many hauls as the first `count` of any split.
-proof fn stays_ahead(
-  tables: Tables,
-  report: Report,
-  messages: [List<u8>],
-  cuts: [Int],
-  max_size: Int,
-  count: Int,
-) {
-  require is_checked_report(tables, report), is_split(tables, report, cuts, max_size)
-  require carries(tables, messages, report, report.hauls.size)
-  require are_full(tables, messages, report, report.hauls.size, max_size)
-  require 0 <= count < cuts.size, count <= messages.size
-
-  claim boundary(tables, messages, count, report.hauls.size) >= cuts[count]
-
-  if count == 0 { return }
-  stays_ahead(tables, report, messages, cuts, max_size, count - 1)
-  first = boundary(tables, messages, count - 1, report.hauls.size)
-  end = boundary(tables, messages, count, report.hauls.size)
-  if end < cuts[count] {
-    part_is_no_longer(tables, report, cuts[count - 1], first, end + 1, cuts[count])
-  }
+// Where the hauls of the first `count` messages end.
+spec fn hauls_before(tables: Tables, messages: [List<u8>], count: Int) -> Int {
+  if 0 < count <= messages.size { end_in(tables, messages[count - 1]) } else { 0 }
 }
 
 // Which of a plan's runs has this position.
@@ -53,7 +34,8 @@ spec fn run_with(runs: [Run], position: Int) -> Int {
   runs.find_where(run => run.first <= position <= run.last) else -1
 }
 
-proof fn asked_fits_alone(
+// If there's any plan, each haul that's asked for fits in a message of its own.
+proof fn fits_alone(
   tables: Tables,
   report: Report,
   runs: [Run],
@@ -80,7 +62,8 @@ proof fn one_run_each(
   positions: [Int],
 ) {
   require is_checked_report(tables, report), is_plan(tables, report, runs, max_size, positions)
-  require carries_only(tables, messages, report, max_size, positions, report.hauls.size)
+  require carries(tables, messages, report, max_size, positions, report.hauls.size)
+  require report.hauls.size > 0
 
   claim messages.size <= runs.size
 

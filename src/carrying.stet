@@ -18,24 +18,6 @@ pub spec fn is_excerpt(
     and says(tables, message, report.header(first), report.hauls[first..end])
 }
 
-// Where message i's hauls begin, or `end` after the last message.
-pub spec fn boundary(tables: Tables, messages: [List<u8>], i: Int, end: Int) -> Int {
-  if 0 <= i < messages.size { first_haul_in(tables, messages[i]) } else { end }
-}
-
-// Whether the messages have the report's hauls up to `end`, each going on where the last stopped.
-pub spec fn carries(tables: Tables, messages: [List<u8>], report: Report, end: Int) -> Bool {
-  boundary(tables, messages, 0, end) == 0 and every i, message in messages {
-    is_excerpt(
-      tables,
-      message,
-      report,
-      boundary(tables, messages, i, end),
-      boundary(tables, messages, i + 1, end),
-    )
-  }
-}
-
 // How many bytes a message with the report's hauls from `first` up to `end` takes.
 pub spec fn size_of(tables: Tables, report: Report, first: Int, end: Int) -> Int {
   if not (0 <= first <= end <= report.hauls.size) { return 0 }
@@ -59,20 +41,6 @@ pub spec fn is_full(tables: Tables, report: Report, first: Int, end: Int, max_si
   end == report.hauls.size or size_of(tables, report, first, end + 1) > max_size
 }
 
-// Whether each of the messages that carry the hauls up to `end` is full.
-pub spec fn are_full(
-  tables: Tables,
-  messages: [List<u8>],
-  report: Report,
-  end: Int,
-  max_size: Int,
-) -> Bool {
-  every i in 0..messages.size {
-    first = boundary(tables, messages, i, end)
-    is_full(tables, report, first, boundary(tables, messages, i + 1, end), max_size)
-  }
-}
-
 // Whether a refusal names a position that was asked for, and says truly why it can't be sent.
 pub spec fn cannot_send(
   tables: Tables,
@@ -90,7 +58,7 @@ pub spec fn cannot_send(
 }
 
 // Whether a message fits, has only hauls that were asked for, and has no room for the next of those
-// if it's a neighbour.
+// if it's a neighbour. Only a day with no hauls has a message with none.
 pub spec fn is_full_of(
   tables: Tables,
   message: [u8],
@@ -101,14 +69,14 @@ pub spec fn is_full_of(
   first = first_haul_in(tables, message)
   end = end_in(tables, message)
   message.size <= max_size
-    and first < end
+    and (first < end or report.hauls.size == 0)
     and is_excerpt(tables, message, report, first, end)
     and (every position in first..end { positions.has(position) })
     and (not positions.has(end) or is_full(tables, report, first, end, max_size))
 }
 
 // Whether the messages have just the hauls below `end` that were asked for, each once and in order.
-pub spec fn carries_only(
+pub spec fn carries(
   tables: Tables,
   messages: [List<u8>],
   report: Report,
@@ -129,4 +97,13 @@ pub spec fn carries_only(
         first_haul_in(tables, message) <= position < end_in(tables, message)
       }
     }
+}
+
+// `pack` is asked for every haul.
+pub spec fn all_positions(report: Report) -> [Int] {
+  claim every position: Int { result.has(position) == (0 <= position < report.hauls.size) }
+
+  positions = range_list(0, report.hauls.size)
+  prove every position in 0..report.hauls.size { positions[position] == position }
+  positions
 }
