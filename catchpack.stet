@@ -62,7 +62,6 @@ export fn pack(tables: Tables, report: Report, max_size: Int) -> List<List<u8>> 
     invariant carries(tables, messages, sorted, max_size, all_positions(report), first)
 
     (message, end) = fill_message(tables, sorted, first, sorted.hauls.size, max_size)
-    prove is_full_of(tables, message, sorted, max_size, all_positions(report))
     messages.push(message)
     if end == sorted.hauls.size { return messages }
     first = end

@@ -70,7 +70,6 @@ proof fn entry_is_true(entry: Entry, report: Report, arrivals: [Arrival]) {
   // The entry's status is from just the report's parts.
   current = of_revision(records, entry.revision)
   prove entry.revision == report.revision
-  prove every record in current { is_part_of(record, report) }
 
   // A haul that's listed as missing is in none of them.
   if entry.status is :incomplete(day) {

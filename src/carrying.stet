@@ -1,5 +1,5 @@
 // What it means for messages to carry a report's hauls, or to have no room for them. It's only for
-// the claims on `pack` and `pack_only`, and calls none of their code.
+// the claims on `pack` and `pack_only`, and the laws about them.
 
 import ./format { message_for }
 import ./message { end_in, first_haul_in, says }
