@@ -1,4 +1,4 @@
-// The bytes of a message, as README.md's table gives them. It's only for claims, and calls none of
+// The bytes of a message, as FORMAT.md's table gives them. It's only for claims, and calls none of
 // the code that writes or reads a message, so a slip there can't change what the claims say.
 
 import leb128
